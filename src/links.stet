@@ -1,0 +1,88 @@
+// Which rings are linked to which, and what each cut would leave. Nothing here knows where the
+// rings lie. They're numbered from 0.
+import graph
+
+// How many rings a chain has. A chain of 1 is a loose ring.
+pub type Length = Int where it >= 1
+
+// A chain's rings, from one end to the other.
+pub type Chain = List<Int>
+
+pub type Links { partners: List<List<Int>> }
+
+pub fn Links.new(ring_count: Size, pairs: [(Int, Int)]) -> Links {
+  require pairs.all(((a, b)) => a != b)
+
+  var partners = List.filled(ring_count, List<Int>())
+  for (a, b) in pairs {
+    partners[a].push_unique(b)
+    partners[b].push_unique(a)
+  }
+
+  Links { partners }
+}
+
+pub fn Links.ring_count(self) -> Size { @partners.size }
+
+pub fn Links.partners_of(self, ring: Int) -> [Int] { @partners[ring] }
+
+// Returns the chains that are left once `cut` is thrown away, or none if a piece forks or has a
+// loop.
+pub fn Links.chains_after(self, cut: Int) -> List<Chain>? {
+  held_by = @partners.map(others => others.count(other => other != cut))
+  var is_taken = List.filled(@ring_count(), false), chains = List<Chain>()
+  is_taken[cut] = true
+  for end in 0..@ring_count() {
+    if is_taken[end] or held_by[end] > 1 { continue }
+
+    var chain = List<Int>(), next: Int? = end
+    while next is some(ring) {
+      if held_by[ring] > 2 { return none }
+      is_taken[ring] = true
+      chain.push(ring)
+      next = @partners[ring].first_where(other => not is_taken[other])
+    }
+
+    chains.push(chain)
+  }
+
+  // A loop has no end to start from, so its rings were never reached.
+  if is_taken.has(false) { none } else { chains }
+}
+
+// Whether this cut leaves chains of just these lengths, in any order, and nothing else.
+pub fn Links.is_solved_by(self, cut: Int, lengths: [Length]) -> Bool {
+  chains = @chains_after(cut) else return false
+  chains.map(chain => Int(chain.size)).sorted() == lengths.map(length => Int(length)).sorted()
+}
+
+// Tries every cut. Returns the one that leaves these chains, or none if no cut does or several do.
+pub fn Links.only_answer(self, lengths: [Length]) -> Int? {
+  claim every cut in 0..@ring_count() {
+    (result == cut)
+      == (@is_solved_by(cut, lengths)
+        and every other in 0..@ring_count() { other == cut or not @is_solved_by(other, lengths) })
+  }
+
+  claim if result is some(cut) { 0 <= cut < @ring_count() }
+
+  var answer: Int? = none
+  for cut in 0..@ring_count() {
+    invariant every tried in 0..cut { @is_solved_by(tried, lengths) == (answer == tried) }
+    invariant if answer is some(found) { 0 <= found < cut }
+
+    if not @is_solved_by(cut, lengths) { continue }
+    if answer is not none { return none }
+    answer = cut
+  }
+
+  answer
+}
+
+// Whether all of the rings hang together, apart from one that may be left out.
+pub fn Links.is_one_piece(self, without: Int? = none) -> Bool {
+  rings = List.filled_by(@ring_count(), ring => Int(ring)).filter(ring => without != ring)
+  reached =
+    graph.reachable(rings.first_items(1), ring => @partners[ring].filter(other => without != other))
+  reached.size == rings.size
+}
