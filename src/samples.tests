@@ -1,0 +1,10 @@
+// Arrangements that several tests share.
+import vectors { vec2 }
+import ./circle { Circle }
+
+pub fn ring_at(x: Int, y: Int, radius: Int = 100) -> Circle {
+  Circle { center: vec2(F64(x), F64(y)), radius: F64(radius) }
+}
+
+// Three rings that all cover one spot, as in a Venn diagram.
+pub fn venn() -> List<Circle> { [ring_at(0, 0), ring_at(110, 0), ring_at(55, 95)] }
