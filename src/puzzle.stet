@@ -1,0 +1,47 @@
+// A heap that has passed every rule. The search proposes heaps, and this module decides.
+import ./legible
+import ./links { Chain, Length, Links }
+import ./pile { Pile, lifts_in_order }
+
+pub type Puzzle {
+  pub readonly pile: Pile,
+  pub readonly lengths: List<Length>,
+  pub readonly answer: Int,
+  pub readonly chains: List<Chain>,  // in the order that they lift off
+}
+  claim @pile.links().only_answer(@lengths) == @answer
+  claim lifts_in_order(@pile.crossings(), @chains)
+  claim @pile.is_untangled()
+  claim legible.is_legible(@pile.rings)
+  claim is_misleading(@pile, @answer)
+
+pub type Flaw = illegible | already_apart | no_single_answer | tangled | woven | obvious
+
+// Returns how many pairs of rings overlap without being linked.
+pub fn decoy_count(pile: Pile) -> Size {
+  links = pile.links()
+  pile.overlaps().count(((upper, lower)) => not links.partners_of(upper).has(lower))
+}
+
+// Whether the outlines alone would hide the answer, as the heap still looks whole without it.
+fn is_misleading(pile: Pile, answer: Int) -> Bool {
+  decoy_count(pile) > 0 and Links(pile.rings.size, pile.overlaps()).is_one_piece(without: answer)
+}
+
+pub fn Puzzle.new(take pile: Pile, lengths: [Length]) -> Puzzle {
+  claim if succeeds { result.lengths == lengths }
+
+  if not legible.is_legible(pile.rings) { fail Flaw.illegible }
+
+  links = pile.links()
+  if not links.is_one_piece() { fail Flaw.already_apart }
+  answer = links.only_answer(lengths) else fail Flaw.no_single_answer
+  if not pile.is_untangled() { fail Flaw.tangled }
+
+  freed = links.chains_after(answer) else panic("the answer leaves chains")
+  chains = freed.sorted_by(chain => chain.min() else panic("a chain has a ring"))
+  if not lifts_in_order(pile.crossings(), chains) { fail Flaw.woven }
+  if not is_misleading(pile, answer) { fail Flaw.obvious }
+
+  Puzzle { pile, lengths, answer, chains }
+}
