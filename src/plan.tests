@@ -1,0 +1,22 @@
+type Short = Int where 1 <= it <= 6
+
+fn first_plan(lengths: [Length], seed: Int) -> Links? {
+  var rng = random.new(seed)
+  for _ in 0..200 {
+    if plan_links(lengths, edit rng) is some(links) { return links }
+  }
+
+  none
+}
+
+test "any two chains or more have a plan" (first: Short, second: Short, more: [Short], seed: u16) {
+  lengths: List<Length> = ([first, second] + more).map(length => Length(length))
+  links = first_plan(lengths, seed) else panic("no plan")
+  expect links.ring_count() == lengths.sum(length => Int(length)) + 1
+  for ring in 1..links.ring_count() { expect links.partners_of(ring).any(other => other < ring) }
+}
+
+test "a ring and a pair need a loop, since a line of four can be cut in two places" {
+  links = first_plan([1, 2], each(0..10)) else panic("no plan")
+  expect links.partners_of(holder).size == 3
+}
