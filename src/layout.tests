@@ -1,0 +1,35 @@
+import ./legible
+import ./plan
+
+type Short = Int where 1 <= it <= 6
+
+fn crosses_every_partner(rings: [Circle], links: Links) -> Bool {
+  every at, ring in rings {
+    links.partners_of(at).all(other => ring.crosses(rings[other]))
+  }
+}
+
+test "an arrangement is legible, and linked rings overlap" (
+  a: Short,
+  b: Short,
+  c: Short,
+  seed: u16,
+) {
+  var rng = random.new(seed)
+  links = plan.plan_links([a, b, c], edit rng) else return
+  rings = arrange(links, edit rng) else panic("it jammed")
+  expect rings.size == a + b + c + 1
+  expect legible.is_legible(rings) and crosses_every_partner(rings, links)
+}
+
+test "the quick test of one new ring agrees with the full test" {
+  var rng = random.new(each(0..20))
+  var rings: List<Circle> = [Circle { center: vec2(0.0, 0.0), radius: 110.0 }]
+  unlinked = Links(200, [])
+  for _ in 0..199 {
+    added = rings
+      + [ring_on(rings[rng.below(rings.size)], random_radius(unlinked, 0, edit rng), edit rng)]
+    expect fits(added, rings.size, unlinked) == legible.is_legible(added)
+    if legible.is_legible(added) { rings = added }
+  }
+}
