@@ -1,3 +1,5 @@
+import ./samples { chosen_pairs }
+
 const line_of_four: List<(Int, Int)> = [(0, 1), (1, 2), (2, 3)]
 
 test "a cut leaves chains, listed from end to end" {
@@ -24,19 +26,6 @@ test "a heap is one piece until a ring that holds it together goes" {
   expect links.is_one_piece() and links.is_one_piece(without: 0)
   expect not links.is_one_piece(without: 1)
   expect not Links(5, line_of_four).is_one_piece()
-}
-
-// Returns the pairs of rings that the bits of `choice` pick.
-fn chosen_pairs(ring_count: Int, choice: Int) -> List<(Int, Int)> {
-  var pairs = List<(Int, Int)>(), bits = choice
-  for b in 0..ring_count {
-    for a in 0..b {
-      if bits % 2 == 1 { pairs.push((a, b)) }
-      bits /= 2
-    }
-  }
-
-  pairs
 }
 
 fn orders(rings: [Int]) -> List<List<Int>> {

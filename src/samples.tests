@@ -8,3 +8,16 @@ pub fn ring_at(x: Int, y: Int, radius: Int = 100) -> Circle {
 
 // Three rings that all cover one spot, as in a Venn diagram.
 pub fn venn() -> List<Circle> { [ring_at(0, 0), ring_at(110, 0), ring_at(55, 95)] }
+
+// Returns the pairs of rings that the bits of `choice` pick.
+pub fn chosen_pairs(ring_count: Int, choice: Int) -> List<(Int, Int)> {
+  var pairs = List<(Int, Int)>(), bits = choice
+  for b in 0..ring_count {
+    for a in 0..b {
+      if bits % 2 == 1 { pairs.push((a, b)) }
+      bits /= 2
+    }
+  }
+
+  pairs
+}

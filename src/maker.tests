@@ -1,0 +1,47 @@
+import ./knots { link_determinant }
+import ./samples { chosen_pairs }
+
+type Short = Int where 1 <= it <= 5
+
+// Judges a puzzle from its crossings, by knot theory, and without the program's own rules.
+fn expect_sound(made: Puzzle, lengths: [Length]) {
+  rings = made.pile.rings
+  crossings = made.pile.crossings()
+  expect made.chains.map(chain => Int(chain.size)).sorted() == lengths.map(n => Int(n)).sorted()
+  freed = made.chains.flat_map(chain => chain)
+  expect (freed + [made.answer]).sorted() == List.filled_by(rings.size, ring => Int(ring))
+
+  for turn, chain in made.chains {
+    expect link_determinant(rings, crossings, chain) == 2.pow(chain.size - 1)
+    for later in made.chains[turn + 1..] {
+      expect link_determinant(rings, crossings, chain + later) == 0
+    }
+  }
+}
+
+test "the freed chains are true chains that come apart" (a: Short, b: Short, c: Short?, seed: u16) {
+  var lengths: List<Length> = [a, b]
+  if c is some(third) { lengths.push(third) }
+  expect_sound(make(lengths, seed), lengths)
+}
+
+test "one chain, many chains and long chains all have puzzles" {
+  cases: List<List<Length>> = [[4], [5], [1, 1], [1, 2], [1, 12], [2, 2, 2, 2, 2, 2], [9, 9, 9]]
+  lengths = cases[each(0..7)]
+  expect_sound(make(lengths, each(0..3)), lengths)
+}
+
+test "the seed decides the puzzle, and the order of the lengths doesn't" {
+  expect make([2, 3, 4], 7).pile == make([4, 2, 3], 7).pile
+  expect make([2, 3, 4], 7).pile != make([2, 3, 4], 8).pile
+}
+
+test "one short chain is refused, and no way of linking the rings would do" {
+  length = each(1, 2, 3)
+  expect make([length], 0) fails :impossible
+
+  for choice in 0..1 << (length * (length + 1) / 2) {
+    links = Links(length + 1, chosen_pairs(length + 1, choice))
+    expect not links.is_one_piece() or links.only_answer([length]) is none
+  }
+}
