@@ -1,0 +1,140 @@
+// Draws rings of rope as SVG. A rope really is broken wherever it passes under another, so the
+// order of the elements doesn't matter, and the picture reads the same in black and white.
+import markup
+import math { pi, tau }
+import ./circle { Circle, Point, Side }
+import ./legible { rope_width }
+import ./pile { Crossing, Pile }
+
+pub const ink = "#33261a"
+
+// The bare paper on each side of a rope that passes over.
+const gap = 3.5
+
+// The distance between the slanted lines that show the rope's twist.
+const twist_pitch = 9.0
+
+const tag_radius = 14
+
+// How one of a pile's rings is shown.
+pub data Look { ring: Int, color: Text, letter: Text? = none }
+
+// Angles along one edge of a rope. `from` is the smaller.
+data Span { from: F64, to: F64 }
+
+// A length of rope. Its ends are slanted, to follow the ropes that it passes under.
+data Stretch { outer: Span, inner: Span }
+
+// Draws the rings in the order of `looks`.
+pub fn draw(pile: Pile, looks: [Look]) -> Html {
+  crossings = pile.crossings()
+  Html.join(looks.map(look => {
+    ring = pile.rings[look.ring]
+    unders = crossings.filter(crossing => crossing.under == look.ring)
+    draw_ring(ring, stretches_in_view(ring, unders, pile.rings), look, pile.rings)
+  }))
+}
+
+fn edge(ring: Circle, outward: F64) -> Circle { Circle { ..ring, radius: ring.radius + outward } }
+fn outer_edge(ring: Circle) -> Circle { edge(ring, rope_width / 2.0) }
+fn inner_edge(ring: Circle) -> Circle { edge(ring, -rope_width / 2.0) }
+
+fn stretches_in_view(ring: Circle, unders: [Crossing], rings: [Circle]) -> List<Stretch> {
+  whole = Span { from: 0.0, to: tau }
+  if unders.is_empty() { return [Stretch { outer: whole, inner: whole }] }
+
+  hidden = unders.sorted_by(crossing => ring.angle_of(crossing.at)).map(crossing => Stretch {
+    outer: hidden_span(outer_edge(ring), rings[crossing.over], crossing.at),
+    inner: hidden_span(inner_edge(ring), rings[crossing.over], crossing.at),
+  })
+
+  List.filled_by(hidden.size, at => {
+    (next, turn) = if at + 1 < hidden.size { (hidden[at + 1], 0.0) } else { (hidden[0], tau) }
+    Stretch {
+      outer: Span { from: hidden[at].outer.to, to: next.outer.from + turn },
+      inner: Span { from: hidden[at].inner.to, to: next.inner.from + turn },
+    }
+  })
+}
+
+// The part of a rope's edge that the ring `over` hides, with its gaps, at the crossing `at`.
+fn hidden_span(line: Circle, over: Circle, at: Point) -> Span {
+  middle = line.angle_of(at)
+  ends = [-1.0, 1.0].map(way => {
+    border = edge(over, way * (rope_width / 2.0 + gap))
+    points = Side.all.map(side => line.crossing_point(border, side))
+    nearer = points.min_by(point => (point - at).length()) else panic("there are two sides")
+    middle + (line.angle_of(nearer) - middle + pi).floor_mod(tau) - pi
+  })
+
+  Span { from: min(ends[0], ends[1]), to: max(ends[0], ends[1]) }
+}
+
+fn draw_ring(ring: Circle, stretches: [Stretch], look: Look, rings: [Circle]) -> Html {
+  var body = "", edges = "", twist = ""
+  for stretch in stretches {
+    outward = arc(outer_edge(ring), stretch.outer.from, stretch.outer.to)
+    back = arc(inner_edge(ring), stretch.inner.to, stretch.inner.from)
+    body.add("M{outward}L{back}Z")
+    edges.add("M{outward}M{back}")
+    twist.add(twist_marks(ring, stretch))
+  }
+
+  label: Html = if look.letter is some(letter) {
+    tag(legible.label_spot(ring, rings) else panic("the pile is legible"), letter, look.color)
+  } else {
+    ""
+  }
+
+  """
+    <g class="ring" fill="none" stroke="{ink}">
+    <path d="{body}" fill="{look.color}" stroke="none"/>
+    <path d="{twist}" stroke-opacity="0.4"/>
+    <path d="{edges}" stroke-width="1.6"/>
+    {label}</g>
+
+    """
+}
+
+fn twist_marks(ring: Circle, stretch: Stretch) -> Text {
+  step = tau / (tau * ring.radius / twist_pitch).round()
+  var marks = "", angle = (stretch.outer.from / step).ceil() * step
+  while angle < stretch.outer.to - 1e-6 {
+    if stretch.inner.from <= angle + step <= stretch.inner.to + 1e-6 {
+      start = outer_edge(ring).point_at(angle)
+      marks.add("M{pair(start)}L{pair(inner_edge(ring).point_at(angle + step))}")
+    }
+
+    angle += step
+  }
+
+  marks
+}
+
+// The path data for an arc, from its first point on. It goes in quarter turns at most, because
+// rounding the ends of a longer arc can move its middle a long way.
+fn arc(line: Circle, from: F64, to: F64) -> Text {
+  pieces = ((to - from).abs() / (pi / 2.0)).ceil().to_int(1, 5) else panic("an arc has a length")
+  radius = number(line.radius)
+  sweep = if to > from { 1 } else { 0 }
+  var path = pair(line.point_at(from))
+  for piece in 1..=pieces {
+    end = line.point_at(from + (to - from) * F64(piece) / F64(pieces))
+    path.add("A{radius} {radius} 0 0 {sweep} {pair(end)}")
+  }
+
+  path
+}
+
+fn tag(at: Point, letter: Str, color: Str) -> Html {
+  size = if letter.size == 1 { 18 } else { 26 / letter.size }
+  """
+    <circle cx="{number(at.x)}" cy="{number(at.y)}" r="{tag_radius}" fill="{color}" stroke-width="1.6"/>
+    <circle cx="{number(at.x)}" cy="{number(at.y)}" r="{tag_radius - 2}" fill="#fff" stroke="none"/>
+    <text x="{number(at.x)}" y="{number(at.y + 0.35 * F64(size))}" font-size="{size}" font-family="Helvetica, Arial, sans-serif" font-weight="bold" text-anchor="middle" fill="{ink}" stroke="none">{letter}</text>
+    """
+}
+
+pub fn number(value: F64) -> Text { value.to_fixed(1) }
+
+fn pair(point: Point) -> Text { "{number(point.x)} {number(point.y)}" }
