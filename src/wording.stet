@@ -1,0 +1,47 @@
+// The English on the pages.
+import ./links { Length }
+
+const small_numbers: List<Text> = [
+  "one", "two", "three", "four", "five", "six", "seven", "eight", "nine",
+]
+
+fn spelled(number: Int) -> Text { small_numbers.get(number - 1) else "{number}" }
+
+// Returns A to Z, and then AA, AB and so on.
+pub fn letter(index: Size) -> Text {
+  last = "{Char(u8(Int('A') + index % 26))}"
+  if index < 26 { last } else { letter(index / 26 - 1) + last }
+}
+
+// Describes what the cut has to leave, longest chains first.
+pub fn pieces(lengths: [Length]) -> Text {
+  require not lengths.is_empty()
+
+  var parts = List<Text>()
+  for run in lengths.sorted().reversed().chunks_by(length => length) {
+    count = spelled(run.size)
+    parts.push(match (run[0], run.size) {
+      (1, 1) => "one loose ring"
+      (1, _) => "{count} loose rings"
+      (length, 1) => "one chain of {spelled(length)} rings"
+      (length, _) => "{count} separate chains of {spelled(length)} rings each"
+    })
+  }
+
+  last = parts.pop() else panic("there's a length")
+  if parts.is_empty() { last } else { "{parts.join(", ")} and {last}" }
+}
+
+// Breaks text between words, into lines of at most `width` characters where it can.
+pub fn wrap(text: Str, width: Int) -> List<Text> {
+  var lines = List<Text>()
+  for word in text.words() {
+    if edit lines.last() is some(line) and line.size + 1 + word.size <= width {
+      line.add(" {word}")
+    } else {
+      lines.push(word)
+    }
+  }
+
+  lines
+}
