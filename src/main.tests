@@ -1,0 +1,37 @@
+// These tests run the real main on a simulated machine.
+import server/scenarios { CommandResult, read_file, run_command }
+import ./reader { between, read_rings }
+
+fn with_tool(scene: fn()) { scenarios.run(main, autostart: false, scene) }
+
+test "with no arguments it prints a puzzle, whose footnote makes it again" with scenarios {
+  with_tool(() => {
+    first = run_command("")
+    expect first.exit_code == 0 and first.stderr == ""
+    expect first.stdout.starts_with("<svg") and first.stdout.ends_with("</svg>\n")
+    expect read_rings(first.stdout).count(ring => ring.letter is not none) == 10
+    expect run_command(between(first.stdout, ">rings ", "<") else panic("no footnote")) == first
+  })
+}
+
+test "--out saves what would have been printed" with scenarios {
+  with_tool(() => {
+    expect run_command("2 4 --seed -5 --out puzzle.svg") == CommandResult {}
+    expect read_file("puzzle.svg") == run_command("4 2 -s -5").stdout
+  })
+}
+
+test "each kind of failure has its own exit code, and prints no picture" with scenarios {
+  with_tool(() => {
+    expect run_command("3") == CommandResult {
+      exit_code: 1,
+      stderr: "rings: no heap has just one cut that leaves nothing but a chain of fewer than 4 rings\n",
+    }
+
+    for arguments in ["3 0", "3 -1", "three", "--seed x", "99999999999999999999"] {
+      expect run_command(arguments) is CommandResult { exit_code: 2, stdout: "", .. }
+    }
+
+    expect run_command("-o missing/puzzle.svg") is CommandResult { exit_code: 3, stdout: "", .. }
+  })
+}
