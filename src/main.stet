@@ -3,22 +3,43 @@ import io
 import ./links { Length }
 import ./maker
 import ./pages
+import ./puzzle { Puzzle }
 
 // Makes a puzzle: which ring in a heap should be cut, to leave chains of these lengths?
 data Options {
   lengths: List<Length>,  // how many rings each freed chain has (default: 3 3 3)
   seed: Int?,             // the same seed gives the same puzzle (default: a random one)
   out: cli.File?,         // save the puzzle as SVG, instead of printing it
+  key: cli.File?,         // save the answer key as SVG
 }
 
 Options is cli.Cli {
-  lengths as "LENGTH", seed as "-s --seed N", out as "-o --out FILE"
+  lengths as "LENGTH", seed as "-s --seed N", out as "-o --out FILE", key as "-k --key FILE"
 }
 
 const usual_lengths: List<Length> = [3, 3, 3]
 
 // A random seed is printed on the page, so it's short enough to type.
 const random_seeds = 1_000_000
+
+type SameFile {}
+
+fn save(made: Puzzle, footnote: Str, out: Path?, key: Path?) {
+  refuse_same_file(out, key)
+  io.save_or_print(out, add => add(pages.puzzle_page(made, footnote)))
+  if key is none { return }
+
+  // Two names for a new file only show themselves now that it exists.
+  refuse_same_file(out, key)
+  io.save_or_print(key, add => add(pages.key_page(made, footnote)))
+}
+
+// Otherwise the answer would take the puzzle's place.
+fn refuse_same_file(out: Path?, key: Path?) {
+  if out is some(first) and key is some(second) and io.is_same_file(first, second) {
+    fail SameFile {}
+  }
+}
 
 fn main() -> u8 {
   options = cli.read<Options>("rings") catch e { return cli.report(e) }
@@ -27,8 +48,11 @@ fn main() -> u8 {
   made = maker.make(lengths, seed) catch refusal { return io.report(1, "rings: {refusal.message}") }
 
   command = "rings {made.lengths.map(length => "{length}").join(" ")} --seed {seed}"
-  io.save_or_print(options.out?.path(), add => add(pages.puzzle_page(made, command))) catch e {
-    return io.report(3, "rings: {e}")
+  save(made, command, options.out?.path(), options.key?.path()) catch e {
+    return match e {
+      SameFile(_) => cli.report(cli.invalid("rings", "--out and --key name the same file"))
+      io.Error(reason) => io.report(3, "rings: {reason}")
+    }
   }
 
   0

@@ -35,3 +35,19 @@ test "each kind of failure has its own exit code, and prints no picture" with sc
     expect run_command("-o missing/puzzle.svg") is CommandResult { exit_code: 3, stdout: "", .. }
   })
 }
+
+test "--key saves the answer, and leaves the puzzle as it was" with scenarios {
+  with_tool(() => {
+    expect run_command("-s 1 --key key.svg") == run_command("-s 1")
+    expect (read_file("key.svg") else "").contains("<title>Cut Ring ")
+    expect run_command("-s 1 -o puzzle.svg -k missing/key.svg").exit_code == 3
+  })
+}
+
+test "the key never takes the puzzle's place" with scenarios {
+  with_tool(() => {
+    expect run_command("-s 1 -o both.svg -k ./both.svg").exit_code == 2
+    expect run_command("-s 2 -o both.svg -k both.svg").exit_code == 2
+    expect read_file("both.svg") == run_command("-s 1").stdout
+  })
+}

@@ -2,6 +2,7 @@
 import vectors { vec2 }
 import ./circle { Circle, Side }
 import ./legible
+import ./links { Chain }
 import ./pile { Pile }
 import ./puzzle { Puzzle }
 import ./rope { Look }
@@ -10,6 +11,15 @@ import ./wording
 
 // These only help the eye to follow a rope, and say nothing about its links.
 const rope_colors: List<Text> = ["#e8c27a", "#d9946a", "#a9bf8b", "#93b7cc", "#f1e3c0", "#c4a3bf"]
+
+// On the key, the chains are pale, so that the answer stands out even in black and white.
+const chain_colors: List<Text> = ["#a5c8e0", "#b7d39c", "#d5bbdb", "#ecd3a0", "#9fd8cb", "#d0d0d0"]
+const answer_color = "#d42a1e"
+
+// How the key lays a freed chain out. Neighbors cross squarely, and no other rings touch.
+const chain_radius = 62.0
+const chain_step = 91.0
+const chain_scale = 0.78
 
 // Returns the rings in the order of their letters, which run from left to right. They're drawn in
 // that order too, so neither the picture nor its source tells how the heap was built.
@@ -65,4 +75,65 @@ pub fn puzzle_page(made: Puzzle, footnote: Str) -> Text {
   )
   page.write(footnote, :footnote)
   page.svg(zoom_for(heap))
+}
+
+// Lays a chain out flat, in rows of `per_row` rings that snake back and forth. One more ring makes
+// each turn.
+fn laid_out(length: Size, per_row: Int) -> Pile {
+  rings = List.filled_by(length, place => {
+    (row, column) = (place / (per_row + 1), place % (per_row + 1))
+    turn = if column == per_row { 0.5 } else { 0.0 }
+    along = F64(column) - turn
+    x = if row % 2 == 0 { along } else { F64(per_row - 1) - along }
+    Circle { center: vec2(x, (F64(row) + turn) * 3.0.sqrt()) * chain_step, radius: chain_radius }
+  })
+
+  var pile = Pile { rings }
+  for place in 1..length { pile.clasps[(place - 1, place)] = :right }
+  pile
+}
+
+// `looks` has each ring's look in the heap.
+fn freed_chain(chain: Chain, looks: [Look], per_row: Int) -> Picture {
+  picture(
+    laid_out(chain.size, per_row),
+    List.filled_by(chain.size, place => Look { ..look_of(chain[place], looks), ring: place }),
+  )
+}
+
+fn look_of(ring: Int, looks: [Look]) -> Look {
+  looks.first_where(look => look.ring == ring) else panic("every ring has a look")
+}
+
+fn key_looks(made: Puzzle) -> List<Look> {
+  plain_looks(made.pile.rings).map(look => {
+    match made.chains.find_where(chain => chain.has(look.ring)) {
+      some(turn) => Look { ..look, color: chain_colors[turn % chain_colors.size] }
+      none => Look { ..look, color: answer_color, glows: true }
+    }
+  })
+}
+
+// The same heap with the answer highlighted, and below it the freed chains, drawn apart.
+pub fn key_page(made: Puzzle, footnote: Str) -> Text {
+  looks = key_looks(made)
+  answer = look_of(made.answer, looks).letter else panic("every ring has a letter")
+  heap = picture(made.pile, looks)
+  zoom = zoom_for(heap)
+  per_row = (9.0 * zoom).to_int() else panic("the heap has a finite size")
+  freed = List.filled_by(made.chains.size, turn => Figure {
+    picture: freed_chain(made.chains[turn], looks, per_row),
+    caption: if made.chains.size > 1 { wording.ordinal(turn + 1) } else { "What's left" },
+  })
+
+  var page = Sheet("Cut Ring {answer}")
+  page.write("No other cut leaves {wording.pieces(made.lengths)}.", :body)
+  page.show(heap)
+  if freed.size > 1 {
+    page.write("With ring {answer} pulled out, the pieces lift off in this order:", :body)
+  }
+
+  page.show_figures(freed, chain_scale / zoom)
+  page.write(footnote, :footnote)
+  page.svg(zoom)
 }

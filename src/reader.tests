@@ -1,6 +1,6 @@
 // Reads rings back from SVG, as a renderer would, so that tests can judge what's really drawn.
 import vectors { vec2 }
-import ./circle { Point }
+import ./circle { Circle, Point }
 
 pub data Drawn { outlines: List<List<Point>>, color: Text, letter: Text? }
 
@@ -61,4 +61,23 @@ pub fn Drawn.covers(self, point: Point) -> Bool {
 
     is_inside
   })
+}
+
+// Recovers the middle line of the rope, by fitting a circle to its outline.
+pub fn Drawn.circle(self) -> Circle {
+  points = @outlines.flat_map(outline => outline)
+  count = F64(points.size)
+  var center = vec2(points.sum(point => point.x), points.sum(point => point.y)) * (1.0 / count)
+  var radius = 0.0
+  for _ in 0..60 {
+    radius = points.sum(point => (point - center).length()) / count
+    var total = vec2(0.0, 0.0)
+    for point in points {
+      total = total + point - (point - center).normalize_or_zero() * radius
+    }
+
+    center = total * (1.0 / count)
+  }
+
+  Circle { center, radius }
 }

@@ -17,7 +17,7 @@ const twist_pitch = 9.0
 const tag_radius = 14
 
 // How one of a pile's rings is shown.
-pub data Look { ring: Int, color: Text, letter: Text? = none }
+pub data Look { ring: Int, color: Text, letter: Text? = none, glows: Bool = false }
 
 // Angles along one edge of a rope. `from` is the smaller.
 data Span { from: F64, to: F64 }
@@ -28,11 +28,21 @@ data Stretch { outer: Span, inner: Span }
 // Draws the rings in the order of `looks`.
 pub fn draw(pile: Pile, looks: [Look]) -> Html {
   crossings = pile.crossings()
-  Html.join(looks.map(look => {
-    ring = pile.rings[look.ring]
-    unders = crossings.filter(crossing => crossing.under == look.ring)
-    draw_ring(ring, stretches_in_view(ring, unders, pile.rings), look, pile.rings)
-  }))
+  glows = looks.filter(look => look.glows).map(look => glow(pile.rings[look.ring]))
+  Html.join(
+    glows + looks.map(look => {
+      ring = pile.rings[look.ring]
+      unders = crossings.filter(crossing => crossing.under == look.ring)
+      draw_ring(ring, stretches_in_view(ring, unders, pile.rings), look, pile.rings)
+    })
+  )
+}
+
+fn glow(ring: Circle) -> Html {
+  """
+    <circle cx="{number(ring.center.x)}" cy="{number(ring.center.y)}" r="{number(ring.radius)}" fill="none" stroke="#ffe97a" stroke-width="34"/>
+
+    """
 }
 
 fn edge(ring: Circle, outward: F64) -> Circle { Circle { ..ring, radius: ring.radius + outward } }

@@ -7,6 +7,16 @@ const small_numbers: List<Text> = [
 
 fn spelled(number: Int) -> Text { small_numbers.get(number - 1) else "{number}" }
 
+pub fn ordinal(number: Size) -> Text {
+  match (number / 10 % 10, number % 10) {
+    (1, _) => "{number}th"
+    (_, 1) => "{number}st"
+    (_, 2) => "{number}nd"
+    (_, 3) => "{number}rd"
+    else => "{number}th"
+  }
+}
+
 // Returns A to Z, and then AA, AB and so on.
 pub fn letter(index: Size) -> Text {
   last = "{Char(u8(Int('A') + index % 26))}"

@@ -8,3 +8,6 @@ expect pieces([2, 1, 5, 2, 1])
 expect [0, 25, 26, 27, 701, 702].map(index => letter(index)) == ["A", "Z", "AA", "AB", "ZZ", "AAA"]
 
 expect wrap("cut one ring enormously now", 7) == ["cut one", "ring", "enormously", "now"]
+
+expect [1, 2, 3, 4, 11, 22, 113].map(number => ordinal(number)).join(" ")
+  == "1st 2nd 3rd 4th 11th 22nd 113th"
