@@ -1,5 +1,6 @@
 import ./legible
 import ./plan
+import ./samples { ring_at }
 
 type Short = Int where 1 <= it <= 6
 
@@ -24,7 +25,7 @@ test "an arrangement is legible, and linked rings overlap" (
 
 test "the quick test of one new ring agrees with the full test" {
   var rng = random.new(each(0..20))
-  var rings: List<Circle> = [Circle { center: vec2(0.0, 0.0), radius: 110.0 }]
+  var rings: List<Circle> = [ring_at(0, 0)]
   unlinked = Links(200, [])
   for _ in 0..199 {
     added = rings

@@ -1,6 +1,7 @@
 // Proposes heaps until one passes as a puzzle.
 import random { Rng }
 import ./circle { Circle, Side }
+import ./decoys
 import ./layout
 import ./links { Length, Links }
 import ./pile { Pile, is_free_clasp }
@@ -8,7 +9,7 @@ import ./plan { holder }
 import ./puzzle { Puzzle }
 
 const heap_tries = 200
-const stacking_tries = 50
+const stacking_tries = 2000
 
 pub table Refusal | message: LogLine {
   impossible      | "no heap has just one cut that leaves nothing but a chain of fewer than 4 rings"
@@ -26,7 +27,8 @@ pub fn make(lengths: [Length], seed: Int) -> Puzzle {
   var rng = random.new(seed)
   for _ in 0..heap_tries {
     links = plan.plan_links(wanted, edit rng) else continue
-    rings = layout.arrange(links, edit rng) else continue
+    var rings = layout.arrange(links, edit rng) else continue
+    decoys.add_decoys(edit rings, links, edit rng)
     pile = stack(rings, links, edit rng) else continue
     return Puzzle(pile, wanted) catch _ { continue }
   }

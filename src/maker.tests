@@ -45,3 +45,32 @@ test "one short chain is refused, and no way of linking the rings would do" {
     expect not links.is_one_piece() or links.only_answer([length]) is none
   }
 }
+
+test "a dozen chains fit around one ring" {
+  lengths = List.filled(12, Length(3))
+  expect_sound(make(lengths, 1), lengths)
+}
+
+// A blind guess among ten rings would be right six times.
+test "picking the busiest, the largest or the most central ring seldom finds the answer" {
+  set_time_limit(120s)
+  var busiest = 0, largest = 0, central = 0, decoy_total = 0
+  for seed in 0..60 {
+    made = make([3, 3, 3], seed)
+    rings = made.pile.rings
+    if rings.find_max_by(ring => rings.count(other => other.crosses(ring))) == made.answer {
+      busiest += 1
+    }
+
+    if rings.find_max_by(ring => ring.radius) == made.answer { largest += 1 }
+    if rings.find_min_by(ring => rings.sum(other => (other.center - ring.center).length()))
+        == made.answer {
+      central += 1
+    }
+
+    decoy_total += puzzle.decoy_count(made.pile)
+  }
+
+  expect busiest <= 15 and largest <= 15 and central <= 15
+  expect decoy_total >= 60 * 8
+}
