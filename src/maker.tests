@@ -74,3 +74,6 @@ test "picking the busiest, the largest or the most central ring seldom finds the
   expect busiest <= 15 and largest <= 15 and central <= 15
   expect decoy_total >= 60 * 8
 }
+
+// These seeds once ran out of tries, because the loop that this puzzle needs was seldom planned.
+expect make([1, 2], each(3428, 6510, 13668)).chains.size == 2

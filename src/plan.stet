@@ -26,8 +26,8 @@ pub fn plan_links(lengths: [Length], edit rng: Rng) -> Links? {
     held = held_place(length, edit rng)
     pairs.push((holder, chain + held))
     if looped == index {
-      again = held + rng.between(1, 3) * if rng.chance(0.5) { 1 } else { -1 }
-      if 0 <= again < length { pairs.push((holder, chain + again)) }
+      nearby = [-3, -2, -1, 1, 2, 3].map(step => held + step).filter(place => 0 <= place < length)
+      if rng.choice(nearby) is some(again) { pairs.push((holder, chain + again)) }
     }
 
     ring_count += length

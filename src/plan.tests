@@ -20,3 +20,14 @@ test "a ring and a pair need a loop, since a line of four can be cut in two plac
   links = first_plan([1, 2], each(0..10)) else panic("no plan")
   expect links.partners_of(holder).size == 3
 }
+
+test "even the requests with the fewest good plans get one often" {
+  cases: List<List<Length>> = [[1, 2], [4], [5]]
+  lengths = cases[each(0..3)]
+  var rng = random.new(0), found = 0
+  for _ in 0..1000 {
+    if plan_links(lengths, edit rng) is not none { found += 1 }
+  }
+
+  expect found >= 80
+}
