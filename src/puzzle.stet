@@ -10,6 +10,8 @@ pub type Puzzle {
   pub readonly chains: List<Chain>,  // in the order that they lift off
 }
   claim @pile.links().only_answer(@lengths) == @answer
+  claim @pile.links().is_one_piece()
+  claim @pile.links().chains_after(@answer) is some(freed) and is_permutation(@chains, freed)
   claim lifts_in_order(@pile.crossings(), @chains)
   claim @pile.is_untangled()
   claim legible.is_legible(@pile.rings)
