@@ -1,7 +1,24 @@
 import ./knots { link_determinant }
+import ./legible
 import ./samples { chosen_pairs }
 
 type Short = Int where 1 <= it <= 5
+
+// Measures the finished crossings, in another way than the rules that placed them.
+fn expect_readable(pile: Pile) {
+  crossings = pile.crossings()
+  letters = pile.rings.map(ring => legible.label_spot(ring, pile.rings) else panic("no room"))
+  spots = crossings.map(crossing => crossing.at) + letters
+  for at, spot in spots {
+    expect spots[..at].all(other => (other - spot).length() >= 32.0)
+  }
+
+  for crossing in crossings {
+    turn = pile.rings[crossing.over].angle_of(crossing.at)
+      - pile.rings[crossing.under].angle_of(crossing.at)
+    expect 45.0 <= turn.to_degrees().floor_mod(180.0) <= 135.0
+  }
+}
 
 // Judges a puzzle from its crossings, by knot theory, and without the program's own rules.
 fn expect_sound(made: Puzzle, lengths: [Length]) {
@@ -10,6 +27,7 @@ fn expect_sound(made: Puzzle, lengths: [Length]) {
   expect made.chains.map(chain => Int(chain.size)).sorted() == lengths.map(n => Int(n)).sorted()
   freed = made.chains.flat_map(chain => chain)
   expect (freed + [made.answer]).sorted() == List.filled_by(rings.size, ring => Int(ring))
+  expect_readable(made.pile)
 
   for turn, chain in made.chains {
     expect link_determinant(rings, crossings, chain) == 2.pow(chain.size - 1)
