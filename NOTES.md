@@ -18,3 +18,13 @@
 5. The picture shows the same overs and unders that the answer was worked out from.
 6. I can't solve it from the outlines alone. Some rings only lie on each other, and the heap would
    still look like one piece with the right ring gone.
+
+## Other rules
+- A single chain may be asked for, but one of fewer than four rings is refused, since no heap has
+  exactly one cut that leaves it.
+- The order of the lengths on the command line makes no difference.
+- Letters run from left to right: A to Z, then AA and so on. On the puzzle's page, neither a ring's
+  letter nor its color says anything about its links.
+- A wide heap makes a larger page, so that its ropes open at the usual width.
+- Existing files are replaced. If `--out` and `--key` name the same file, the command is refused and
+  the key isn't written. If that file was new, it's left holding the puzzle.
