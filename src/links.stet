@@ -9,12 +9,40 @@ pub type Length = Int where it >= 1
 pub type Chain = List<Int>
 
 pub type Links { partners: List<List<Int>> }
+  // A link joins two different rings, and each of them lists it once.
+  claim every ring, others in @partners {
+    every other in others {
+      0 <= other < @partners.size and other != ring and @partners[other].has(ring)
+    }
+  }
+  claim every others in @partners { others.all_distinct(other => other) }
+
+pub spec fn Links.are_linked(self, a: Int, b: Int) -> Bool {
+  0 <= a < @partners.size and @partners[a].has(b)
+}
 
 pub fn Links.new(ring_count: Size, pairs: [(Int, Int)]) -> Links {
   require pairs.all(((a, b)) => a != b)
+  claim result.ring_count() == ring_count
+  claim every a: Int, b: Int {
+    result.are_linked(a, b) == (pairs.has((a, b)) or pairs.has((b, a)))
+  }
 
   var partners = List.filled(ring_count, List<Int>())
-  for (a, b) in pairs {
+  for done, (a, b) in pairs {
+    invariant partners.size == ring_count
+    invariant every (x, y) in pairs[..done] {
+      0 <= x < ring_count and 0 <= y < ring_count and partners[x].has(y) and partners[y].has(x)
+    }
+
+    invariant every ring, others in partners {
+      every other in others {
+        pairs[..done].has((ring, other)) or pairs[..done].has((other, ring))
+      }
+    }
+
+    invariant every others in partners { others.all_distinct(other => other) }
+
     partners[a].push_unique(b)
     partners[b].push_unique(a)
   }

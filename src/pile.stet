@@ -13,11 +13,29 @@ pub data Pile {
 
 pub data Crossing { at: Point, over: Int, under: Int }
 
+// Whether these are two of the pile's rings, from the top down, and their ropes cross.
+pub spec fn Pile.overlap(self, upper: Int, lower: Int) -> Bool {
+  0 <= upper < lower < @rings.size and @rings[upper].crosses(@rings[lower])
+}
+
+// Whether ring `a` is on top of ring `b` at either of their crossings.
+pub spec fn Pile.passes_over(self, a: Int, b: Int) -> Bool {
+  @overlap(a, b) or (@overlap(b, a) and @clasps.has((b, a)))
+}
+
 // Returns each pair of rings that cross, with the upper one first.
 pub fn Pile.overlaps(self) -> List<(Int, Int)> {
+  claim every upper: Int, lower: Int { result.has((upper, lower)) == @overlap(upper, lower) }
+
   var pairs = List<(Int, Int)>()
   for lower, ring in @rings {
+    invariant every a: Int, b: Int { pairs.has((a, b)) == (@overlap(a, b) and b < lower) }
+
     for upper in 0..lower {
+      invariant every a: Int, b: Int {
+        pairs.has((a, b)) == (@overlap(a, b) and (b < lower or (b == lower and a < upper)))
+      }
+
       if @rings[upper].crosses(ring) { pairs.push((upper, lower)) }
     }
   }
@@ -35,11 +53,32 @@ fn Pile.crossing(self, upper: Int, lower: Int, side: Side) -> Crossing {
 }
 
 pub fn Pile.crossings(self) -> List<Crossing> {
+  claim every crossing in result { @passes_over(crossing.over, crossing.under) }
+  claim every a: Int, b: Int {
+    if @passes_over(a, b) {
+      any crossing in result { crossing.over == a and crossing.under == b }
+    }
+  }
+
+  // A ring only dives under a lower one at the place of their clasp.
+  claim every crossing in result {
+    (upper, lower) = (crossing.under, crossing.over)
+    if upper < lower {
+      @clasps.get((upper, lower)) is some(side)
+        and identical(crossing.at, @rings[upper].crossing_point(@rings[lower], side))
+    }
+  }
+
   @overlaps().flat_map(((upper, lower)) => Side.all.map(side => @crossing(upper, lower, side)))
 }
 
 // Finds the links as a reader does: two rings are linked if each passes over the other once.
 pub fn Pile.links(self) -> Links {
+  claim result.ring_count() == @rings.size
+  claim every a: Int, b: Int {
+    result.are_linked(a, b) == (@passes_over(a, b) and @passes_over(b, a))
+  }
+
   linked = @overlaps().filter(((upper, lower)) => {
     @crossing(upper, lower, :left).over != @crossing(upper, lower, :right).over
   })
