@@ -60,6 +60,13 @@ pub fn Pile.crossings(self) -> List<Crossing> {
     }
   }
 
+  claim every crossing in result {
+    (upper, lower) = (min(crossing.over, crossing.under), max(crossing.over, crossing.under))
+    any side: Side {
+      identical(crossing.at, @rings[upper].crossing_point(@rings[lower], side))
+    }
+  }
+
   // A ring only dives under a lower one at the place of their clasp.
   claim every crossing in result {
     (upper, lower) = (crossing.under, crossing.over)
@@ -96,6 +103,12 @@ pub fn is_free_clasp(rings: [Circle], upper: Int, lower: Int, side: Side) -> Boo
 // If every clasp is free, the discs that the rings bound meet only at clasps. The discs of a chain
 // then form a tree, which can shrink to a plain chain without touching any other ring.
 pub fn Pile.is_untangled(self) -> Bool {
+  claim result == every (upper, lower), side in @clasps {
+    0 <= upper < lower < @rings.size and every between in upper + 1..lower {
+      not @rings[between].encloses(@rings[upper].crossing_point(@rings[lower], side))
+    }
+  }
+
   @clasps.all(((upper, lower), side) => is_free_clasp(@rings, upper, lower, side))
 }
 

@@ -1,5 +1,5 @@
 // A heap that has passed every rule. The search proposes heaps, and this module decides.
-import ./legible
+import ./legible { cross_cleanly, keep_apart, passes_clear_of }
 import ./links { Chain, Length, Links }
 import ./pile { Pile, lifts_in_order }
 
@@ -46,4 +46,39 @@ pub fn Puzzle.new(take pile: Pile, lengths: [Length]) -> Puzzle {
   if not is_misleading(pile, answer) { fail Flaw.obvious }
 
   Puzzle { pile, lengths, answer, chains }
+}
+
+// What the checks add up to for a reader. These are worded without the checks themselves, and are
+// about the crossings that get drawn.
+
+pub proof fn no_ropes_graze(made: Puzzle) {
+  claim every lower, ring in made.pile.rings {
+    every upper in made.pile.rings[..lower] {
+      keep_apart(upper, ring) or cross_cleanly(upper, ring)
+    }
+  }
+}
+
+pub proof fn no_three_ropes_meet(made: Puzzle) {
+  claim every crossing in made.pile.crossings() {
+    every third, ring in made.pile.rings {
+      third == crossing.over or third == crossing.under or passes_clear_of(ring, crossing.at)
+    }
+  }
+}
+
+pub proof fn every_letter_has_room(made: Puzzle) {
+  claim every ring in made.pile.rings {
+    legible.label_spot(ring, made.pile.rings) is some(spot)
+      and every other in made.pile.rings { not ring.crosses(other) or passes_clear_of(other, spot) }
+  }
+}
+
+// Where a ring dives under a lower one, it goes through none of the rings between them.
+pub proof fn no_link_catches_a_third_ring(made: Puzzle) {
+  claim every crossing in made.pile.crossings() {
+    every between in crossing.under + 1..crossing.over {
+      not made.pile.rings[between].encloses(crossing.at)
+    }
+  }
 }
