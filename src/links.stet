@@ -1,5 +1,7 @@
 // Which rings are linked to which, and what each cut would leave. Nothing here knows where the
 // rings lie. They're numbered from 0.
+part proofs/pieces
+
 import graph
 
 // How many rings a chain has. A chain of 1 is a loose ring.
@@ -107,10 +109,47 @@ pub fn Links.only_answer(self, lengths: [Length]) -> Int? {
   answer
 }
 
+// Whether a group has some of the rings but not all, and no link holds it to the rest. One ring
+// may be left out of the heap.
+pub spec fn Links.comes_away(self, group: [Int], without: Int?) -> Bool {
+  (any ring in 0..@partners.size { without != ring and group.has(ring) })
+    and (any ring in 0..@partners.size { without != ring and not group.has(ring) })
+    and every ring in group {
+      every other in 0..@partners.size {
+        if without != ring and without != other and @are_linked(ring, other) { group.has(other) }
+      }
+    }
+}
+
 // Whether all of the rings hang together, apart from one that may be left out.
 pub fn Links.is_one_piece(self, without: Int? = none) -> Bool {
+  claim result == every group: List<Int> { not @comes_away(group, without) }
+
   rings = List.filled_by(@ring_count(), ring => Int(ring)).filter(ring => without != ring)
-  reached =
-    graph.reachable(rings.first_items(1), ring => @partners[ring].filter(other => without != other))
+  reached = graph.reachable(rings.first_items(1), ring => @partners_except(ring, without))
+  prove every ring in reached.keys() {
+    every other in @partners_except(ring, without) { reached.has(other) }
+  }
+
+  prove every ring in reached.keys() {
+    every other in 0..@partners.size {
+      if without != other and @are_linked(ring, other) { reached.keys().has(other) }
+    }
+  } by {
+    prove @partners_except(ring, without).has(other)
+  }
+
+  prove if rings.size > 0 { @is_search(rings[0], without, reached.keys()) }
+  proof if rings.size > 0 { search_finds_a_piece(self, without, rings, reached.keys()) }
   reached.size == rings.size
+}
+
+// As in `are_linked`, a number that isn't a ring has no partners.
+fn Links.partners_except(self, ring: Int, without: Int?) -> List<Int> {
+  claim every other: Int {
+    result.has(other) == (without != other and @are_linked(ring, other))
+  }
+
+  others = @partners.get(ring) else return []
+  others.filter(other => without != other)
 }

@@ -21,7 +21,13 @@ pub type Flaw = illegible | already_apart | no_single_answer | tangled | woven |
 
 // Returns how many pairs of rings overlap without being linked.
 pub fn decoy_count(pile: Pile) -> Size {
+  claim (result > 0) == any (upper, lower) in pile.overlaps() { not pile.passes_over(lower, upper) }
+
   links = pile.links()
+  prove every (upper, lower) in pile.overlaps() {
+    pile.overlap(upper, lower) and links.are_linked(upper, lower) == pile.passes_over(lower, upper)
+  }
+
   pile.overlaps().count(((upper, lower)) => not links.partners_of(upper).has(lower))
 }
 
@@ -79,6 +85,39 @@ pub proof fn no_link_catches_a_third_ring(made: Puzzle) {
   claim every crossing in made.pile.crossings() {
     every between in crossing.under + 1..crossing.over {
       not made.pile.rings[between].encloses(crossing.at)
+    }
+  }
+}
+
+pub proof fn nothing_is_loose_before_the_cut(made: Puzzle, group: List<Int>) {
+  claim not made.pile.links().comes_away(group, none)
+}
+
+pub proof fn some_rings_only_lie_together(made: Puzzle) {
+  claim any lower in 0..made.pile.rings.size {
+    any upper in 0..lower {
+      made.pile.overlap(upper, lower) and not made.pile.passes_over(lower, upper)
+    }
+  }
+}
+
+// However the other rings are divided in two, the outlines of the two groups cross.
+pub proof fn it_looks_whole_without_the_answer(
+  made: Puzzle,
+  group: List<Int>,
+  inside: Int,
+  outside: Int,
+) {
+  require 0 <= inside < made.pile.rings.size, 0 <= outside < made.pile.rings.size
+  require group.has(inside),
+    not group.has(outside),
+    not group.has(made.answer),
+    outside != made.answer
+  claim any ring in group {
+    any other in 0..made.pile.rings.size {
+      other != made.answer
+        and not group.has(other)
+        and (made.pile.overlap(ring, other) or made.pile.overlap(other, ring))
     }
   }
 }
