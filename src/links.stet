@@ -1,6 +1,6 @@
 // Which rings are linked to which, and what each cut would leave. Nothing here knows where the
 // rings lie. They're numbered from 0.
-part proofs/pieces
+part proofs/chains, proofs/pieces
 
 import graph
 
@@ -56,28 +56,144 @@ pub fn Links.ring_count(self) -> Size { @partners.size }
 
 pub fn Links.partners_of(self, ring: Int) -> [Int] { @partners[ring] }
 
+// As in `are_linked`, a number that isn't a ring has no partners.
+fn Links.partners_except(self, ring: Int, without: Int?) -> List<Int> {
+  claim every other: Int {
+    result.has(other) == (without != other and @are_linked(ring, other))
+  }
+
+  claim result.all_distinct(other => other)
+
+  others = @partners.get(ring) else return []
+  others.filter(other => without != other)
+}
+
+// Whether these are different rings in a line, each linked to its neighbors and to no other of
+// them.
+pub spec fn Links.is_chain(self, chain: [Int]) -> Bool {
+  chain.size > 0 and chain.all_distinct(ring => ring) and every i, ring in chain {
+    0 <= ring < @partners.size
+      and every j, other in chain { @are_linked(ring, other) == (i == j + 1 or j == i + 1) }
+  }
+}
+
+pub spec fn Links.are_separate(self, a: [Int], b: [Int]) -> Bool {
+  every ring in a {
+    every other in b { ring != other and not @are_linked(ring, other) }
+  }
+}
+
+// Whether throwing away `cut` leaves just these chains, which have every other ring once.
+pub spec fn Links.leaves(self, cut: Int, chains: [Chain]) -> Bool {
+  (every at, chain in chains {
+    @is_chain(chain)
+      and not chain.has(cut)
+      and every earlier in 0..at { @are_separate(chains[earlier], chain) }
+  })
+    and every ring in 0..@partners.size {
+      ring == cut or any chain in chains { chain.has(ring) }
+    }
+}
+
+// Whether some ring is still linked to three others after the cut.
+pub spec fn Links.has_fork(self, cut: Int) -> Bool {
+  any ring, others in @partners {
+    ring != cut and any a in others {
+      any b in others {
+        any c in others {
+          a != b and b != c and a != c and a != cut and b != cut and c != cut
+        }
+      }
+    }
+  }
+}
+
+// Whether each of these rings is still linked to two others of them, as in a necklace.
+pub spec fn Links.is_loop(self, group: [Int], cut: Int) -> Bool {
+  group.size > 0 and not group.has(cut) and every ring in group {
+    any a in group {
+      any b in group { a != b and @are_linked(ring, a) and @are_linked(ring, b) }
+    }
+  }
+}
+
 // Returns the chains that are left once `cut` is thrown away, or none if a piece forks or has a
 // loop.
 pub fn Links.chains_after(self, cut: Int) -> List<Chain>? {
-  held_by = @partners.map(others => others.count(other => other != cut))
+  claim if result is some(chains) { @leaves(cut, chains) }
+  claim if result is none {
+    @has_fork(cut) or any group: List<Int> { @is_loop(group, cut) }
+  }
+
   var is_taken = List.filled(@ring_count(), false), chains = List<Chain>()
   is_taken[cut] = true
   for end in 0..@ring_count() {
-    if is_taken[end] or held_by[end] > 1 { continue }
+    invariant is_taken.size == @partners.size
+    invariant every ring in 0..@partners.size {
+      is_taken[ring] == (ring == cut or any found in chains { found.has(ring) })
+    }
 
-    var chain = List<Int>(), next: Int? = end
-    while next is some(ring) {
-      if held_by[ring] > 2 { return none }
+    invariant every found in chains { @is_freed_chain(found, cut) }
+    invariant every at, found in chains {
+      every earlier in 0..at { @are_separate(chains[earlier], found) }
+    }
+
+    invariant every ring in 0..end { is_taken[ring] or @has_two_links(ring, cut) }
+
+    if is_taken[end] { continue }
+    held_by = @partners_except(end, cut)
+    if held_by.size > 1 {
+      prove held_by.has(held_by[0]) and held_by.has(held_by[1]) and @has_two_links(end, cut)
+      continue
+    }
+
+    chain = try @chain_from(end, cut)
+    prove every found in chains { @are_separate(found, chain) } by {
+      chain_is_separate(self, chain, found, cut)
+    }
+
+    spec was_taken = is_taken
+    for at, ring in chain {
+      invariant is_taken.size == @partners.size
+      invariant every other in 0..@partners.size {
+        is_taken[other] == (was_taken[other] or chain[..at].has(other))
+      }
+
       is_taken[ring] = true
-      chain.push(ring)
-      next = @partners[ring].first_where(other => not is_taken[other])
     }
 
     chains.push(chain)
   }
 
   // A loop has no end to start from, so its rings were never reached.
+  proof if is_taken.has(false) { the_rest_is_a_loop(self, is_taken, chains, cut) }
   if is_taken.has(false) { none } else { chains }
+}
+
+// Follows the links from one end of a chain to the other. Returns none if they fork.
+fn Links.chain_from(self, end: Int, cut: Int) -> Chain? {
+  proved require 0 <= end < @ring_count() and end != cut and not @has_two_links(end, cut)
+  claim if result is some(chain) { @is_freed_chain(chain, cut) and chain[0] == end }
+  claim if result is none { @has_fork(cut) }
+
+  var chain: Chain = [end], next: Int? = @partners_except(end, cut).first()
+  while next is some(ring) {
+    invariant @is_walk(chain, next, cut) and chain[0] == end
+
+    held_by = @partners_except(ring, cut)
+    if held_by.size > 2 {
+      prove held_by.has(held_by[0]) and held_by.has(held_by[1]) and held_by.has(held_by[2])
+      return none
+    }
+
+    previous = chain[chain.size - 1]
+    next = held_by.first_where(other => other != previous)
+    prove held_by.has(previous)
+    proof walk_goes_on(self, chain, ring, next, cut)
+    chain.push(ring)
+  }
+
+  chain
 }
 
 // Whether this cut leaves chains of just these lengths, in any order, and nothing else.
@@ -142,14 +258,4 @@ pub fn Links.is_one_piece(self, without: Int? = none) -> Bool {
   prove if rings.size > 0 { @is_search(rings[0], without, reached.keys()) }
   proof if rings.size > 0 { search_finds_a_piece(self, without, rings, reached.keys()) }
   reached.size == rings.size
-}
-
-// As in `are_linked`, a number that isn't a ring has no partners.
-fn Links.partners_except(self, ring: Int, without: Int?) -> List<Int> {
-  claim every other: Int {
-    result.has(other) == (without != other and @are_linked(ring, other))
-  }
-
-  others = @partners.get(ring) else return []
-  others.filter(other => without != other)
 }

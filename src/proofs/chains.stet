@@ -1,0 +1,112 @@
+// Why following the links from each end finds the chains, whenever there are any.
+part of links
+
+// Whether these rings are linked to no others, once the cut ring is gone.
+spec fn Links.holds_no_others(self, rings: [Int], cut: Int) -> Bool {
+  every ring in rings {
+    every other in 0..@partners.size {
+      if other != cut and @are_linked(ring, other) { rings.has(other) }
+    }
+  }
+}
+
+spec fn Links.is_freed_chain(self, chain: [Int], cut: Int) -> Bool {
+  @is_chain(chain) and not chain.has(cut) and @holds_no_others(chain, cut)
+}
+
+// Whether a walk from an end has made a chain so far, whose only other link is from its last ring
+// to `next`.
+spec fn Links.is_walk(self, chain: [Int], next: Int?, cut: Int) -> Bool {
+  @is_chain(chain)
+    and not chain.has(cut)
+    and (if next is some(ring) {
+      ring != cut and not chain.has(ring) and @are_linked(chain[chain.size - 1], ring)
+    })
+    and every at, ring in chain {
+      every other in 0..@partners.size {
+        if other != cut and @are_linked(ring, other) {
+          chain.has(other) or (at == chain.size - 1 and next == other)
+        }
+      }
+    }
+}
+
+proof fn walk_goes_on(links: Links, chain: [Int], ring: Int, next: Int?, cut: Int) {
+  require links.is_walk(chain, ring, cut)
+  require if next is some(after) {
+    after != cut and after != chain[chain.size - 1] and links.are_linked(ring, after)
+  }
+
+  require every other in 0..links.partners.size {
+    if other != cut and links.are_linked(ring, other) {
+      other == chain[chain.size - 1] or next == other
+    }
+  }
+
+  claim links.is_walk(chain + [ring], next, cut)
+
+  prove every at, earlier in chain {
+    links.are_linked(earlier, ring) == (at == chain.size - 1)
+      and links.are_linked(ring, earlier) == (at == chain.size - 1)
+  }
+
+  prove links.is_chain(chain + [ring])
+}
+
+// A chain lies wholly inside such a group of rings, or wholly outside it.
+proof fn chain_stays(links: Links, chain: [Int], group: [Int], cut: Int, at: Int) {
+  require links.is_chain(chain),
+    not chain.has(cut),
+    links.holds_no_others(group, cut),
+    0 <= at < chain.size
+  decreases at
+  claim group.has(chain[at]) == group.has(chain[0])
+
+  if at > 0 {
+    chain_stays(links, chain, group, cut, at - 1)
+    prove links.are_linked(chain[at], chain[at - 1]) and links.are_linked(chain[at - 1], chain[at])
+  }
+}
+
+proof fn chain_is_separate(links: Links, chain: [Int], earlier: [Int], cut: Int) {
+  require links.is_freed_chain(chain, cut),
+    links.is_freed_chain(earlier, cut),
+    not earlier.has(chain[0])
+  claim links.are_separate(earlier, chain)
+
+  prove every at in 0..chain.size { not earlier.has(chain[at]) } by {
+    chain_stays(links, chain, earlier, cut, at)
+  }
+}
+
+spec fn Links.has_two_links(self, ring: Int, cut: Int) -> Bool {
+  any a in 0..@partners.size {
+    any b in 0..@partners.size {
+      a != b and a != cut and b != cut and @are_linked(ring, a) and @are_linked(ring, b)
+    }
+  }
+}
+
+proof fn the_rest_is_a_loop(links: Links, is_taken: [Bool], chains: [Chain], cut: Int) {
+  require is_taken.size == links.partners.size, is_taken.has(false)
+  require every ring in 0..is_taken.size {
+    is_taken[ring] == (ring == cut or any found in chains { found.has(ring) })
+  }
+
+  require every found in chains { links.is_freed_chain(found, cut) }
+  require every ring in 0..is_taken.size { is_taken[ring] or links.has_two_links(ring, cut) }
+  claim any group: List<Int> { links.is_loop(group, cut) }
+
+  rest = range_list(0, is_taken.size).filter(ring => not is_taken[ring])
+  prove every ring in 0..is_taken.size { rest.has(ring) == not is_taken[ring] }
+  prove every ring in rest { 0 <= ring < is_taken.size and not is_taken[ring] }
+  prove every ring in rest {
+    every other in 0..is_taken.size {
+      if other != cut and links.are_linked(ring, other) { rest.has(other) }
+    }
+  } by {
+    prove links.are_linked(other, ring)
+  }
+
+  prove links.is_loop(rest, cut)
+}
