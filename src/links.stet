@@ -1,6 +1,6 @@
 // Which rings are linked to which, and what each cut would leave. Nothing here knows where the
 // rings lie. They're numbered from 0.
-part proofs/chains, proofs/pieces
+part proofs/chains, proofs/cuts, proofs/pieces
 
 import graph
 
@@ -196,10 +196,28 @@ fn Links.chain_from(self, end: Int, cut: Int) -> Chain? {
   chain
 }
 
+pub spec fn lengths_of(chains: [Chain]) -> [Int] { chains.map(chain => Int(chain.size)) }
+
+pub spec fn have_lengths(chains: [Chain], lengths: [Length]) -> Bool {
+  is_permutation(lengths_of(chains), lengths.map(length => Int(length)))
+}
+
 // Whether this cut leaves chains of just these lengths, in any order, and nothing else.
 pub fn Links.is_solved_by(self, cut: Int, lengths: [Length]) -> Bool {
-  chains = @chains_after(cut) else return false
-  chains.map(chain => Int(chain.size)).sorted() == lengths.map(length => Int(length)).sorted()
+  claim result == any chains: List<Chain> { @leaves(cut, chains) and have_lengths(chains, lengths) }
+
+  proof chains_rule_out_forks_and_loops(self, cut)
+  found = @chains_after(cut) else return false
+  proof no_other_chains_have_these_lengths(self, cut, found, lengths)
+  have_same_numbers(found.map(chain => Int(chain.size)), lengths.map(length => Int(length)))
+}
+
+fn have_same_numbers(a: [Int], b: [Int]) -> Bool {
+  claim result == is_permutation(a, b)
+
+  (sorted_a, sorted_b) = (a.sorted(), b.sorted())
+  proof sorting_compares(a, b, sorted_a, sorted_b)
+  sorted_a == sorted_b
 }
 
 // Tries every cut. Returns the one that leaves these chains, or none if no cut does or several do.
