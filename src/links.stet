@@ -121,10 +121,9 @@ pub spec fn Links.is_loop(self, group: [Int], cut: Int) -> Bool {
 // loop.
 pub fn Links.chains_after(self, cut: Int) -> List<Chain>? {
   claim if result is some(chains) { @leaves(cut, chains) }
-  claim if result is none {
-    @has_fork(cut) or any group: List<Int> { @is_loop(group, cut) }
-  }
+  claim (result is none) == (@has_fork(cut) or any group: List<Int> { @is_loop(group, cut) })
 
+  proof chains_rule_out_forks_and_loops(self, cut)
   var is_taken = List.filled(@ring_count(), false), chains = List<Chain>()
   is_taken[cut] = true
   for end in 0..@ring_count() {
@@ -202,9 +201,13 @@ pub spec fn have_lengths(chains: [Chain], lengths: [Length]) -> Bool {
   is_permutation(lengths_of(chains), lengths.map(length => Int(length)))
 }
 
+pub spec fn Links.is_answer(self, cut: Int, lengths: [Length]) -> Bool {
+  any chains: List<Chain> { @leaves(cut, chains) and have_lengths(chains, lengths) }
+}
+
 // Whether this cut leaves chains of just these lengths, in any order, and nothing else.
 pub fn Links.is_solved_by(self, cut: Int, lengths: [Length]) -> Bool {
-  claim result == any chains: List<Chain> { @leaves(cut, chains) and have_lengths(chains, lengths) }
+  claim result == @is_answer(cut, lengths)
 
   proof chains_rule_out_forks_and_loops(self, cut)
   found = @chains_after(cut) else return false
@@ -224,15 +227,15 @@ fn have_same_numbers(a: [Int], b: [Int]) -> Bool {
 pub fn Links.only_answer(self, lengths: [Length]) -> Int? {
   claim every cut in 0..@ring_count() {
     (result == cut)
-      == (@is_solved_by(cut, lengths)
-        and every other in 0..@ring_count() { other == cut or not @is_solved_by(other, lengths) })
+      == (@is_answer(cut, lengths)
+        and every other in 0..@ring_count() { other == cut or not @is_answer(other, lengths) })
   }
 
   claim if result is some(cut) { 0 <= cut < @ring_count() }
 
   var answer: Int? = none
   for cut in 0..@ring_count() {
-    invariant every tried in 0..cut { @is_solved_by(tried, lengths) == (answer == tried) }
+    invariant every tried in 0..cut { @is_answer(tried, lengths) == (answer == tried) }
     invariant if answer is some(found) { 0 <= found < cut }
 
     if not @is_solved_by(cut, lengths) { continue }

@@ -67,6 +67,17 @@ pub fn Pile.crossings(self) -> List<Crossing> {
     }
   }
 
+  // Both of a pair's crossings are there.
+  claim every upper: Int, lower: Int, side: Side {
+    if @overlap(upper, lower) {
+      any crossing in result {
+        (crossing.over, crossing.under)
+            == (if @clasps.get((upper, lower)) == side { (lower, upper) } else { (upper, lower) })
+          and identical(crossing.at, @rings[upper].crossing_point(@rings[lower], side))
+      }
+    }
+  }
+
   // A ring only dives under a lower one at the place of their clasp.
   claim every crossing in result {
     (upper, lower) = (crossing.under, crossing.over)

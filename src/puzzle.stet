@@ -1,6 +1,6 @@
 // A heap that has passed every rule. The search proposes heaps, and this module decides.
 import ./legible { cross_cleanly, keep_apart, passes_clear_of }
-import ./links { Chain, Length, Links }
+import ./links { Chain, Length, Links, have_lengths }
 import ./pile { Pile, lifts_in_order }
 
 pub type Puzzle {
@@ -56,6 +56,37 @@ pub fn Puzzle.new(take pile: Pile, lengths: [Length]) -> Puzzle {
 
 // What the checks add up to for a reader. These are worded without the checks themselves, and are
 // about the crossings that get drawn.
+
+pub proof fn the_answer_leaves_the_chains(made: Puzzle) {
+  claim 0 <= made.answer < made.pile.rings.size
+  claim made.pile.links().leaves(made.answer, made.chains)
+  claim have_lengths(made.chains, made.lengths)
+
+  linked = made.pile.links()
+  if linked.chains_after(made.answer) is some(freed) {
+    links.chains_may_be_reordered(linked, made.answer, made.chains, freed)
+    links.no_other_chains_have_these_lengths(linked, made.answer, made.chains, made.lengths)
+  }
+}
+
+pub proof fn no_other_cut_does(made: Puzzle, cut: Int, chains: List<Chain>) {
+  require 0 <= cut < made.pile.rings.size, cut != made.answer
+  claim not (made.pile.links().leaves(cut, chains) and have_lengths(chains, made.lengths))
+}
+
+pub proof fn no_chain_lies_on_an_earlier_one(
+  made: Puzzle,
+  turn: Int,
+  later: Int,
+  ring: Int,
+  other: Int,
+) {
+  require 0 <= turn < later < made.chains.size
+  require made.chains[turn].has(ring), made.chains[later].has(other)
+  claim if made.pile.crossings() returns _ { not made.pile.passes_over(other, ring) }
+
+  prove made.chains[turn + 1..][later - turn - 1] == made.chains[later]
+}
 
 pub proof fn no_ropes_graze(made: Puzzle) {
   claim every lower, ring in made.pile.rings {

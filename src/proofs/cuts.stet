@@ -166,7 +166,7 @@ proof fn a_cut_leaves_one_set_of_lengths(links: Links, cut: Int, a: [Chain], b: 
   }
 }
 
-proof fn no_other_chains_have_these_lengths(
+pub proof fn no_other_chains_have_these_lengths(
   links: Links,
   cut: Int,
   found: [Chain],
@@ -198,4 +198,17 @@ proof fn sorting_compares(a: [Int], b: [Int], sorted_a: [Int], sorted_b: [Int]) 
   permutation_transitive(sorted_a, a, b)
   permutation_transitive(sorted_a, b, sorted_b)
   if is_permutation(a, b) { permutation_sorted(sorted_a, sorted_b, (x, y) => x < y) }
+}
+
+pub proof fn chains_may_be_reordered(links: Links, cut: Int, chains: [Chain], found: [Chain]) {
+  require links.leaves(cut, found), is_permutation(chains, found)
+  claim links.leaves(cut, chains)
+  claim is_permutation(lengths_of(chains), lengths_of(found))
+
+  permutation_has_same_items(chains, found)
+  permutation_map(chains, found, chain => Int(chain.size))
+  permutation_all_pairs(chains, found, (a, b) => links.are_separate(a, b))
+  prove every a in found {
+    every b in found { links.are_separate(a, b) == links.are_separate(b, a) }
+  }
 }
