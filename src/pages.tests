@@ -1,6 +1,6 @@
-import ./links { Links }
+import ./links { Length, Links }
 import ./maker
-import ./reader { Drawn, between, read_rings }
+import ./reader { Drawn, Page, between, read_page, read_rings }
 
 type Short = Int where 1 <= it <= 5
 
@@ -77,4 +77,27 @@ test "a chain that's laid out is legible, and only its neighbors touch" {
   expect legible.is_legible(pile.rings)
   expect pile.overlaps() == List.filled_by(length - 1, place => (Int(place), place + 1))
   expect pile.links().is_one_piece()
+}
+
+fn expect_tidy(page: Page) {
+  areas = page.groups.map(group => group.area) + page.lines.map(line => line.area)
+  for at, area in areas {
+    expect page.area.holds(area)
+    for earlier in areas[..at] { expect area.gap_to(earlier) > 0.0 }
+  }
+
+  // Pictures are far enough apart not to look linked. The heap's ropes open at their full width.
+  for at, group in page.groups {
+    for earlier in page.groups[..at] { expect group.area.gap_to(earlier.area) >= 2.0 * 12.0 }
+  }
+
+  expect (page.groups[0].scale * page.zoom - 1.0).abs() < 0.01
+}
+
+test "every picture and line of text is on the page, and clear of the others" {
+  set_time_limit(120s)
+  cases: List<List<Length>> = [[1, 1], [9], [3, 3, 3], [1, 2, 3, 4, 5, 6], [9, 10, 25]]
+  made = maker.make(cases[each(0..5)], 1)
+  expect_tidy(read_page(puzzle_page(made, "a long note ".repeat(20))))
+  expect_tidy(read_page(key_page(made, "a long note ".repeat(20))))
 }

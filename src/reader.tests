@@ -1,14 +1,119 @@
-// Reads rings back from SVG, as a renderer would, so that tests can judge what's really drawn.
+// Reads pages back from SVG, as a renderer would, so that tests can judge what's really drawn.
 import vectors { vec2 }
 import ./circle { Circle, Point }
 
-pub data Drawn { outlines: List<List<Point>>, color: Text, letter: Text? }
+// `tag` is the disc that the letter is written on.
+pub data Drawn { outlines: List<List<Point>>, color: Text, letter: Text?, tag: Circle? }
+
+// A part of the page, in the page's units.
+pub data Area { low: Point, high: Point }
+
+// A picture's rings and glows are in its own units, which `scale` turns into the page's.
+pub data Group { rings: List<Drawn>, glows: List<Circle>, scale: F64, area: Area }
+
+pub data Line { text: Text, area: Area }
+
+// The page opens `zoom` times as large as its units.
+pub data Page { area: Area, zoom: F64, groups: List<Group>, lines: List<Line> }
+
+// A generous width for a character, as a share of the font's size.
+const character_width = 0.6
 
 // Returns the text between the first `before` and the next `after`.
 pub fn between(text: Str, before: Str, after: Str) -> Text? {
   (_, rest) = text.cut_text(before)
   (inside, _) = (try rest).cut_text(after)
   inside
+}
+
+fn numbers_in(text: Str) -> List<F64> {
+  text.words().map(word => word.to_float() else panic("not a number"))
+}
+
+fn numbers_between(text: Str, before: Str, after: Str) -> List<F64> {
+  numbers_in(between(text, before, after) else panic("numbers are missing"))
+}
+
+// The first attribute with this name.
+fn attribute(text: Str, name: Str) -> F64 { numbers_between(text, " {name}=\"", `"`)[0] }
+
+fn read_circles(svg: Str) -> List<Circle> {
+  svg.lines().filter(line => line.starts_with("<circle")).map(line => Circle {
+    center: vec2(attribute(line, "cx"), attribute(line, "cy")),
+    radius: attribute(line, "r"),
+  })
+}
+
+pub fn read_page(svg: Str) -> Page {
+  [width, height] = numbers_between(svg, `viewBox="0 0 `, `"`) else panic("no view box")
+  zoom = attribute(svg, "width") / width
+  expect (attribute(svg, "height") / height - zoom).abs() < 0.001
+
+  // Each picture is inside two transforms. Of the text, only the rings' letters name a font.
+  parts = svg.split_text(`<g transform="`).list()
+  Page {
+    area: Area { low: vec2(0.0, 0.0), high: vec2(width, height) },
+    zoom,
+    groups: parts[1..].chunks(2).map(pair => read_group(pair[0], pair[1])),
+    lines: svg.lines()
+      .filter(line => line.starts_with("<text") and not line.contains("font-family"))
+      .map(line => read_line(line)),
+  }
+}
+
+fn read_line(element: Str) -> Line {
+  expect element.contains(`text-anchor="middle"`)
+  text = between(element, ">", "<") else panic("no text")
+  size = attribute(element, "font-size")
+  base = vec2(attribute(element, "x"), attribute(element, "y"))
+  half = F64(text.size) * size * character_width / 2.0
+  Line {
+    text,
+    area: Area { low: base - vec2(half, 0.8 * size), high: base + vec2(half, 0.2 * size) },
+  }
+}
+
+fn scale_of(transform: Str) -> F64 { numbers_between(transform, "scale(", ")")[0] }
+
+fn transformed(point: Point, transform: Str) -> Point {
+  [x, y] = numbers_between(transform, "translate(", ")") else panic("no translation")
+  point * scale_of(transform) + vec2(x, y)
+}
+
+fn read_group(outer: Str, inner: Str) -> Group {
+  rings = read_rings(inner)
+  glows = read_circles(inner.cut_text(`<g class="ring"`).0)
+  var painted = rings.flat_map(ring => ring.outlines.flat_map(outline => outline))
+  for tag in rings.filter_map(ring => ring.tag) {
+    reach = vec2(tag.radius, tag.radius)
+    painted.extend([tag.center - reach, tag.center + reach])
+  }
+
+  var low = painted[0], high = low
+  for point in painted {
+    low = low.min(point)
+    high = high.max(point)
+  }
+
+  Group {
+    rings,
+    glows,
+    scale: scale_of(outer) * scale_of(inner),
+    area: Area {
+      low: transformed(transformed(low, inner), outer),
+      high: transformed(transformed(high, inner), outer),
+    },
+  }
+}
+
+pub fn Area.holds(self, other: Area) -> Bool {
+  @low.min(other.low) == @low and @high.max(other.high) == @high
+}
+
+// How much bare paper lies between two areas. It's negative if they overlap.
+pub fn Area.gap_to(self, other: Area) -> F64 {
+  gaps = (other.low - @high).max(@low - other.high)
+  max(gaps.x, gaps.y)
 }
 
 pub fn read_rings(svg: Str) -> List<Drawn> {
@@ -19,6 +124,7 @@ pub fn read_rings(svg: Str) -> List<Drawn> {
       outlines: body.split_text("ZM").map(outline => flatten(outline)),
       color: between(group, `Z" fill="`, `"`) else panic("a ring has a color"),
       letter: between(group, "<text", "</text>").map(text => Text(text.cut('>').1 else "")),
+      tag: read_circles(group).max_by(disc => disc.radius),
     }
   })
 }
@@ -27,7 +133,7 @@ pub fn read_rings(svg: Str) -> List<Drawn> {
 fn flatten(path: Str) -> List<Point> {
   var points = List<Point>()
   for command in path.split_in(ascii_set("AL")) {
-    numbers = command.words().map(word => word.to_float() else panic("not a number"))
+    numbers = numbers_in(command)
     end = vec2(numbers[numbers.size - 2], numbers[numbers.size - 1])
     if numbers is [radius, _, _, _, sweep, _, _] {
       points.append(arc_points(points[points.size - 1], end, radius, sweep == 1.0))
