@@ -1,6 +1,7 @@
 import ./links { Length, Links }
 import ./maker
-import ./reader { Drawn, Page, between, read_page, read_rings }
+import ./pile { Crossing }
+import ./reader { Drawn, Group, Page, between, read_page, read_rings }
 
 type Short = Int where 1 <= it <= 5
 
@@ -17,58 +18,120 @@ test "a ring's letter and color depend on where it lies, and not on its place in
   expect upturned == plain_looks(rings)
 }
 
-// Finds the links from the paint alone: each ring of a linked pair is on top at one crossing.
-fn painted_links(drawn: [Drawn]) -> Links {
+// Finds the crossings from the paint alone. Just one rope has to be painted at each.
+fn painted_crossings(drawn: [Drawn]) -> List<Crossing> {
   circles = drawn.map(ring => ring.circle())
-  var pairs = List<(Int, Int)>()
-  for (a, b) in Pile { rings: circles }.overlaps() {
-    tops = Side.all.count(side => drawn[a].covers(circles[a].crossing_point(circles[b], side)))
-    if tops == 1 { pairs.push((a, b)) }
+  Pile { rings: circles }.overlaps().flat_map(((a, b)) => Side.all.map(side => {
+    at = circles[a].crossing_point(circles[b], side)
+    expect drawn[a].covers(at) != drawn[b].covers(at)
+    if drawn[a].covers(at) {
+      Crossing { at, over: a, under: b }
+    } else {
+      Crossing { at, over: b, under: a }
+    }
+  }))
+}
+
+// Each ring of a linked pair is on top at one crossing.
+fn painted_links(drawn: [Drawn]) -> Links {
+  passes = painted_crossings(drawn).map(crossing => (crossing.over, crossing.under))
+  Links(drawn.size, passes.filter(((over, under)) => passes.has((under, over))))
+}
+
+// The picture has to show a plain chain: neighbors are linked, and no other rings touch.
+fn expect_plain_chain(drawn: [Drawn]) {
+  passes = painted_crossings(drawn).map(crossing => (crossing.over, crossing.under))
+  expect passes.sorted()
+    == List.filled_by(drawn.size - 1, at => Int(at)).flat_map(at => [(at, at + 1), (at + 1, at)])
+}
+
+// Returns the text that's written just below a picture.
+fn caption_of(group: Group, page: Page) -> Text {
+  middle = group.area.low.mix(group.area.high, 0.5)
+  below = page.lines.filter(line => {
+    line.area.low.y > group.area.high.y and line.area.low.x < middle.x < line.area.high.x
+  })
+
+  (below.min_by(line => line.area.low.y) else panic("there's no caption")).text
+}
+
+// Solves the printed puzzle as a reader would, and then holds the key to that.
+fn expect_key_is_right(lengths: [Length], seed: Int) {
+  made = maker.make(lengths, seed)
+  shown = read_page(puzzle_page(made, "")).groups[0].rings
+  crossings = painted_crossings(shown)
+  links = painted_links(shown)
+  answer = links.only_answer(lengths) else panic("the picture has no single answer")
+  expect links.is_one_piece()
+
+  svg = key_page(made, "")
+  key = read_page(svg)
+  [heap, ..] = key.groups else panic("the key has no heap")
+  expect between(svg, "<title>Cut Ring ", "<") == shown[answer].letter
+  expect heap.rings.size == shown.size
+  for at, ring in heap.rings {
+    expect ring.outlines == shown[at].outlines and ring.letter == shown[at].letter
+    expect (ring.color == answer_color) == (at == answer)
   }
 
-  Links(drawn.size, pairs)
+  // The freed chains follow, each in a picture of its own.
+  var rest = links.chains_after(answer) else panic("the answer leaves chains")
+  for turn, group in key.groups[1..] {
+    expect_plain_chain(group.rings)
+    expect caption_of(group, key)
+      == if lengths.size == 1 { "What's left" } else { wording.ordinal(turn + 1) }
+
+    chain = group.rings.map(ring => {
+      at = shown.find_where(in_heap => in_heap.letter == ring.letter)
+        else panic("an unknown letter")
+      expect ring.color == heap.rings[at].color
+      Int(at)
+    })
+
+    // It's one of the chains that are still in the heap, and none of the others lies on it.
+    rest.remove(
+      rest.find_where(left => left == chain or left == chain.reversed()) else panic("no such chain")
+    )
+    for crossing in crossings {
+      expect not (chain.has(crossing.under) and rest.any(later => later.has(crossing.over)))
+    }
+  }
+
+  expect rest.is_empty()
 }
 
 test "a reader who solves the printed puzzle finds what the key shows" (
   seed: u16,
   first: Short,
   second: Short,
+  third: Short,
 ) {
-  made = maker.make([first, second, 3], seed)
-  count = made.pile.rings.size
-  shown = read_rings(puzzle_page(made, ""))[..count]
-  links = painted_links(shown)
-  answer = links.only_answer([first, second, 3]) else panic("the picture has no single answer")
+  expect_key_is_right([first, second, third], seed)
+}
 
-  key = key_page(made, "")
-  drawn = read_rings(key)
-  expect between(key, "<title>Cut Ring ", "<") == shown[answer].letter
-  for at, ring in drawn[..count] {
-    expect ring.outlines == shown[at].outlines and ring.letter == shown[at].letter
-    expect (ring.color == answer_color) == (at == answer)
+test "so does one who has to leave two chains" (seed: u16, first: Short, second: Short) {
+  expect_key_is_right([first, second], seed)
+}
+
+test "so does one whose heap has a loop" {
+  cases: List<List<Length>> = [[4], [5], [8], [1, 2], [3, 4]]
+  lengths = cases[each(0..5)]
+  var loops = 0
+  for seed in 0..6 {
+    expect_key_is_right(lengths, seed)
+
+    // A heap with as many links as rings has a loop.
+    pile = maker.make(lengths, seed).pile
+    if pile.clasps.size == pile.rings.size { loops += 1 }
   }
 
-  // The freed chains follow, one after another. Each lies on the later ones, and never under them.
-  var rest = drawn[count..].map(ring => {
-    shown.find_where(in_heap => in_heap.letter == ring.letter) else panic("an unknown letter")
-  })
+  expect loops > 0
+}
 
-  chains = links.chains_after(answer) else panic("the answer leaves chains")
-  for _ in chains {
-    chain = chains.first_where(found => found.has(rest[0])) else panic("the cut ring is drawn")
-    expect rest[..chain.size] == chain or rest[..chain.size] == chain.reversed()
-    rest.remove_range(0, chain.size)
-    for ring in chain {
-      for later in rest {
-        (upper, lower) = (shown[ring].circle(), shown[later].circle())
-        if upper.crosses(lower) {
-          expect Side.all.all(side => shown[ring].covers(upper.crossing_point(lower, side)))
-        }
-      }
-    }
-  }
-
-  expect rest.is_empty()
+test "so does one whose letters run past Z, in long chains or many" {
+  set_time_limit(120s)
+  cases: List<List<Length>> = [[26], [13, 40], [1, 1, 2, 2, 3, 3, 3, 4, 4, 5, 6]]
+  expect_key_is_right(cases[each(0..3)], each(1, 2))
 }
 
 test "a chain that's laid out is legible, and only its neighbors touch" {

@@ -63,7 +63,7 @@ pub fn read_page(svg: Str) -> Page {
 
 fn read_line(element: Str) -> Line {
   expect element.contains(`text-anchor="middle"`)
-  text = between(element, ">", "<") else panic("no text")
+  text = (between(element, ">", "<") else panic("no text")).replace("&#39;", "'")
   size = attribute(element, "font-size")
   base = vec2(attribute(element, "x"), attribute(element, "y"))
   half = F64(text.size) * size * character_width / 2.0
