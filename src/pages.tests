@@ -20,7 +20,7 @@ test "a ring's letter and color depend on where it lies, and not on its place in
 
 // Finds the crossings from the paint alone. Just one rope has to be painted at each.
 fn painted_crossings(drawn: [Drawn]) -> List<Crossing> {
-  circles = drawn.map(ring => ring.circle())
+  circles = drawn.map(ring => ring.circle)
   Pile { rings: circles }.overlaps().flat_map(((a, b)) => Side.all.map(side => {
     at = circles[a].crossing_point(circles[b], side)
     expect drawn[a].covers(at) != drawn[b].covers(at)
@@ -38,8 +38,28 @@ fn painted_links(drawn: [Drawn]) -> Links {
   Links(drawn.size, passes.filter(((over, under)) => passes.has((under, over))))
 }
 
+// Measures the paint. The limits allow half a pixel and half a degree for the rounding in the SVG.
+fn expect_readable(drawn: [Drawn]) {
+  circles = drawn.map(ring => ring.circle)
+  for crossing in painted_crossings(drawn) {
+    turn =
+      circles[crossing.over].angle_of(crossing.at) - circles[crossing.under].angle_of(crossing.at)
+    expect 44.5 <= turn.to_degrees().floor_mod(180.0) <= 135.5
+    expect circles.count(circle => circle.distance_to(crossing.at) < 31.5) == 2
+  }
+
+  // Each letter sits on its own rope, and its disc touches no other rope and no other letter.
+  tags = drawn.map(ring => ring.tag else panic("a ring has no letter"))
+  for at, tag in tags {
+    expect circles[at].distance_to(tag.center) < 0.5
+    expect circles.count(circle => circle.distance_to(tag.center) < tag.radius + 12.0) == 1
+    expect tags[..at].all(other => (other.center - tag.center).length() > other.radius + tag.radius)
+  }
+}
+
 // The picture has to show a plain chain: neighbors are linked, and no other rings touch.
 fn expect_plain_chain(drawn: [Drawn]) {
+  expect_readable(drawn)
   passes = painted_crossings(drawn).map(crossing => (crossing.over, crossing.under))
   expect passes.sorted()
     == List.filled_by(drawn.size - 1, at => Int(at)).flat_map(at => [(at, at + 1), (at + 1, at)])
@@ -58,16 +78,38 @@ fn caption_of(group: Group, page: Page) -> Text {
 // Solves the printed puzzle as a reader would, and then holds the key to that.
 fn expect_key_is_right(lengths: [Length], seed: Int) {
   made = maker.make(lengths, seed)
-  shown = read_page(puzzle_page(made, "")).groups[0].rings
+  page = read_page(puzzle_page(made, ""))
+  shown = page.groups[0].rings
+  expect page.words().contains("to leave {wording.pieces(lengths)}. Which ring?")
+  expect_readable(shown)
+
   crossings = painted_crossings(shown)
   links = painted_links(shown)
   answer = links.only_answer(lengths) else panic("the picture has no single answer")
   expect links.is_one_piece()
 
+  // The outlines don't give the answer away, and nor does a glow or a color.
+  outlines = Pile { rings: shown.map(ring => ring.circle) }.overlaps()
+  expect Links(shown.size, outlines).is_one_piece(without: answer)
+  expect outlines.any(((a, b)) => not links.partners_of(a).has(b))
+  expect page.groups[0].glows.is_empty() and shown.all(ring => ring.color != answer_color)
+
+  // The rings are written in the order of their letters, which is from left to right.
+  expect shown.filter_map(ring => ring.letter)
+    == List.filled_by(shown.size, at => wording.letter(at))
+  expect shown.filter_map(ring => ring.tag).map(tag => tag.center.x).is_sorted()
+
   svg = key_page(made, "")
   key = read_page(svg)
   [heap, ..] = key.groups else panic("the key has no heap")
   expect between(svg, "<title>Cut Ring ", "<") == shown[answer].letter
+  expect key.words().contains("No other cut leaves {wording.pieces(lengths)}.")
+  expect key.words().contains("With ring {shown[answer].letter else ""} pulled out")
+    == (lengths.size > 1)
+
+  [glow] = heap.glows else panic("one ring has to glow")
+  expect (glow.center - shown[answer].circle.center).length() < 0.5
+  expect (glow.radius - shown[answer].circle.radius).abs() < 0.5
   expect heap.rings.size == shown.size
   for at, ring in heap.rings {
     expect ring.outlines == shown[at].outlines and ring.letter == shown[at].letter
@@ -132,6 +174,15 @@ test "so does one whose letters run past Z, in long chains or many" {
   set_time_limit(120s)
   cases: List<List<Length>> = [[26], [13, 40], [1, 1, 2, 2, 3, 3, 3, 4, 4, 5, 6]]
   expect_key_is_right(cases[each(0..3)], each(1, 2))
+}
+
+test "the legend shows a link, and a pair that isn't one, and says which is which" {
+  page = read_page(puzzle_page(maker.make([1, 1], 0), ""))
+  [_, linked, lying] = page.groups else panic("the page has a heap and two samples")
+  expect caption_of(linked, page) == "Linked: over, then under"
+  expect painted_crossings(linked.rings).map(crossing => crossing.over) == [0, 1]
+  expect caption_of(lying, page) == "Not linked: over both times"
+  expect painted_crossings(lying.rings).map(crossing => crossing.over) == [0, 0]
 }
 
 test "a chain that's laid out is legible, and only its neighbors touch" {

@@ -2,8 +2,14 @@
 import vectors { vec2 }
 import ./circle { Circle, Point }
 
-// `tag` is the disc that the letter is written on.
-pub data Drawn { outlines: List<List<Point>>, color: Text, letter: Text?, tag: Circle? }
+// `circle` is the middle of the rope, and `tag` is the disc that the letter is written on.
+pub data Drawn {
+  circle: Circle,
+  outlines: List<List<Point>>,
+  color: Text,
+  letter: Text?,
+  tag: Circle?,
+}
 
 // A part of the page, in the page's units.
 pub data Area { low: Point, high: Point }
@@ -106,6 +112,9 @@ fn read_group(outer: Str, inner: Str) -> Group {
   }
 }
 
+// All of the page's text, as if it were on one line.
+pub fn Page.words(self) -> Text { @lines.map(line => line.text).join(" ") }
+
 pub fn Area.holds(self, other: Area) -> Bool {
   @low.min(other.low) == @low and @high.max(other.high) == @high
 }
@@ -121,6 +130,7 @@ pub fn read_rings(svg: Str) -> List<Drawn> {
     (group, _) = rest.cut_text("</g>")
     body = between(group, `<path d="M`, `Z"`) else panic("a ring has a body")
     Drawn {
+      circle: middle_line(body),
       outlines: body.split_text("ZM").map(outline => flatten(outline)),
       color: between(group, `Z" fill="`, `"`) else panic("a ring has a color"),
       letter: between(group, "<text", "</text>").map(text => Text(text.cut('>').1 else "")),
@@ -169,21 +179,26 @@ pub fn Drawn.covers(self, point: Point) -> Bool {
   })
 }
 
-// Recovers the middle line of the rope, by fitting a circle to its outline.
-pub fn Drawn.circle(self) -> Circle {
-  points = @outlines.flat_map(outline => outline)
-  count = F64(points.size)
-  var center = vec2(points.sum(point => point.x), points.sum(point => point.y)) * (1.0 / count)
-  var radius = 0.0
-  for _ in 0..60 {
-    radius = points.sum(point => (point - center).length()) / count
-    var total = vec2(0.0, 0.0)
-    for point in points {
-      total = total + point - (point - center).normalize_or_zero() * radius
+// Recovers the middle line of a rope from the arcs along its two edges. Their ends are rounded, so
+// a longer arc says more about the center.
+fn middle_line(body: Str) -> Circle {
+  var from = vec2(0.0, 0.0), total = vec2(0.0, 0.0), weight = 0.0, radii = List<F64>()
+  for command in body.replace("ZM", "L").split_in(ascii_set("AL")) {
+    numbers = numbers_in(command)
+    to = vec2(numbers[numbers.size - 2], numbers[numbers.size - 1])
+    if numbers is [radius, _, _, _, sweep, _, _] {
+      chord = to - from
+      depth = (radius * radius - chord.length_squared() / 4.0).sqrt()
+      center = from.mix(to, 0.5)
+        + chord.perpendicular().normalize_or_zero() * if sweep == 1.0 { depth } else { -depth }
+      total = total + center * chord.length_squared()
+      weight += chord.length_squared()
+      radii.push(radius)
     }
 
-    center = total * (1.0 / count)
+    from = to
   }
 
-  Circle { center, radius }
+  radii.sort()
+  Circle { center: total * (1.0 / weight), radius: (radii[0] + radii[radii.size - 1]) / 2.0 }
 }

@@ -11,6 +11,14 @@ test "a ring on top is whole, and one below it is broken twice" {
   expect drawn.map(ring => Int(ring.outlines.size)) == [1, 2]
 }
 
+test "a rope is painted where its ring is" (seed: u16) {
+  pile = maker.make([3, 3, 3], seed).pile
+  for ring, rope in drawn_plainly(pile) {
+    expect (rope.circle.center - pile.rings[ring].center).length() < 0.2
+    expect (rope.circle.radius - pile.rings[ring].radius).abs() < 0.1
+  }
+}
+
 test "only the upper rope is painted at a crossing" (seed: u16) {
   pile = maker.make([3, 3, 3], seed).pile
   drawn = drawn_plainly(pile)
