@@ -1,5 +1,5 @@
 // These tests run the real main on a simulated machine.
-import server/scenarios { CommandResult, read_file, run_command }
+import server/scenarios { CommandResult, read_file, run_command, write_file }
 import ./reader { between, read_rings }
 
 fn with_tool(scene: fn()) { scenarios.run(main, autostart: false, scene) }
@@ -42,6 +42,22 @@ test "--key saves the answer, and leaves the puzzle as it was" with scenarios {
     expect (read_file("key.svg") else "").contains("<title>Cut Ring ")
     expect run_command("-s 1 -o puzzle.svg -k missing/key.svg").exit_code == 3
   })
+}
+
+test "both files are replaced, by the puzzle that was asked for and by its own key" with scenarios {
+  with_tool(() => {
+    write_file("puzzle.svg", "old".repeat(100_000))
+    write_file("key.svg", "old".repeat(100_000))
+    expect run_command("5 1 2 -s 7 -o puzzle.svg -k key.svg") == CommandResult {}
+
+    made = maker.make([1, 2, 5], 7)
+    expect read_file("puzzle.svg") == pages.puzzle_page(made, "rings 1 2 5 --seed 7")
+    expect read_file("key.svg") == pages.key_page(made, "rings 1 2 5 --seed 7")
+  })
+}
+
+test "without a seed, runs give different puzzles" with scenarios {
+  with_tool(() => { expect run_command("") != run_command("") })
 }
 
 test "the key never takes the puzzle's place" with scenarios {
