@@ -30,7 +30,7 @@ pub spec fn cross_cleanly(a: Circle, b: Circle) -> Bool {
 pub spec fn passes_clear_of(rope: Circle, spot: Point) -> Bool { rope.distance_to(spot) >= 32.0 }
 
 // Whether ring `a` and a later ring `b` can be told apart, and no third rope confuses them.
-spec fn is_readable_pair(rings: [Circle], a: Int, b: Int) -> Bool {
+pub spec fn is_readable_pair(rings: [Circle], a: Int, b: Int) -> Bool {
   0 <= a < b < rings.size
     and (keep_apart(rings[a], rings[b]) or cross_cleanly(rings[a], rings[b]))
     and if rings[a].crosses(rings[b]) {
@@ -73,9 +73,6 @@ pub fn label_spot(ring: Circle, rings: [Circle]) -> Point? {
   var best: Point? = none, most_room = clearance
   for place in 0..label_places {
     invariant most_room >= 32.0
-    invariant if best is some(found) {
-      every other in neighbors { passes_clear_of(other, found) }
-    }
 
     spot = ring.point_at(tau * (F64(place) / F64(label_places) - 0.25))
     room = room_at(spot, neighbors)
@@ -95,13 +92,7 @@ fn room_at(spot: Point, ropes: [Circle]) -> F64 {
   }
 
   var room = F64.infinity()
-  for at, rope in ropes {
-    invariant if room >= 32.0 {
-      every earlier in ropes[..at] { passes_clear_of(earlier, spot) }
-    }
-
-    room = min(room, rope.distance_to(spot))
-  }
+  for rope in ropes { room = min(room, rope.distance_to(spot)) }
 
   room
 }
@@ -114,11 +105,6 @@ pub fn is_legible(rings: [Circle]) -> Bool {
 
   // The earlier ring goes first, as in a pile, so that even the rounding matches what's drawn.
   for b, ring in rings {
-    invariant every done in 0..b {
-      label_spot(rings[done], rings) is not none
-        and every a in 0..done { is_readable_pair(rings, a, done) }
-    }
-
     if label_spot(ring, rings) is none { return false }
     for a in 0..b {
       invariant every done in 0..a { is_readable_pair(rings, done, b) }

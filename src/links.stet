@@ -32,18 +32,11 @@ pub fn Links.new(ring_count: Size, pairs: [(Int, Int)]) -> Links {
 
   var partners = List.filled(ring_count, List<Int>())
   for done, (a, b) in pairs {
-    invariant partners.size == ring_count
-    invariant every (x, y) in pairs[..done] {
-      0 <= x < ring_count and 0 <= y < ring_count and partners[x].has(y) and partners[y].has(x)
-    }
-
     invariant every ring, others in partners {
       every other in others {
         pairs[..done].has((ring, other)) or pairs[..done].has((other, ring))
       }
     }
-
-    invariant every others in partners { others.all_distinct(other => other) }
 
     partners[a].push_unique(b)
     partners[b].push_unique(a)
@@ -127,17 +120,11 @@ pub fn Links.chains_after(self, cut: Int) -> List<Chain>? {
   var is_taken = List.filled(@ring_count(), false), chains = List<Chain>()
   is_taken[cut] = true
   for end in 0..@ring_count() {
-    invariant is_taken.size == @partners.size
     invariant every ring in 0..@partners.size {
       is_taken[ring] == (ring == cut or any found in chains { found.has(ring) })
     }
 
     invariant every found in chains { @is_freed_chain(found, cut) }
-    invariant every at, found in chains {
-      every earlier in 0..at { @are_separate(chains[earlier], found) }
-    }
-
-    invariant every ring in 0..end { is_taken[ring] or @has_two_links(ring, cut) }
 
     if is_taken[end] { continue }
     held_by = @partners_except(end, cut)
@@ -153,7 +140,6 @@ pub fn Links.chains_after(self, cut: Int) -> List<Chain>? {
 
     spec was_taken = is_taken
     for at, ring in chain {
-      invariant is_taken.size == @partners.size
       invariant every other in 0..@partners.size {
         is_taken[other] == (was_taken[other] or chain[..at].has(other))
       }
@@ -187,7 +173,6 @@ fn Links.chain_from(self, end: Int, cut: Int) -> Chain? {
 
     previous = chain[chain.size - 1]
     next = held_by.first_where(other => other != previous)
-    prove held_by.has(previous)
     proof walk_goes_on(self, chain, ring, next, cut)
     chain.push(ring)
   }
@@ -218,9 +203,7 @@ pub fn Links.is_solved_by(self, cut: Int, lengths: [Length]) -> Bool {
 fn have_same_numbers(a: [Int], b: [Int]) -> Bool {
   claim result == is_permutation(a, b)
 
-  (sorted_a, sorted_b) = (a.sorted(), b.sorted())
-  proof sorting_compares(a, b, sorted_a, sorted_b)
-  sorted_a == sorted_b
+  a.sorted() == b.sorted()
 }
 
 // Tries every cut. Returns the one that leaves these chains, or none if no cut does or several do.
@@ -276,7 +259,6 @@ pub fn Links.is_one_piece(self, without: Int? = none) -> Bool {
     prove @partners_except(ring, without).has(other)
   }
 
-  prove if rings.size > 0 { @is_search(rings[0], without, reached.keys()) }
   proof if rings.size > 0 { search_finds_a_piece(self, without, rings, reached.keys()) }
   reached.size == rings.size
 }

@@ -29,8 +29,6 @@ pub fn Pile.overlaps(self) -> List<(Int, Int)> {
 
   var pairs = List<(Int, Int)>()
   for lower, ring in @rings {
-    invariant every a: Int, b: Int { pairs.has((a, b)) == (@overlap(a, b) and b < lower) }
-
     for upper in 0..lower {
       invariant every a: Int, b: Int {
         pairs.has((a, b)) == (@overlap(a, b) and (b < lower or (b == lower and a < upper)))

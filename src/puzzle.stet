@@ -84,8 +84,6 @@ pub proof fn no_chain_lies_on_an_earlier_one(
   require 0 <= turn < later < made.chains.size
   require made.chains[turn].has(ring), made.chains[later].has(other)
   claim if made.pile.crossings() returns _ { not made.pile.passes_over(other, ring) }
-
-  prove made.chains[turn + 1..][later - turn - 1] == made.chains[later]
 }
 
 pub proof fn no_ropes_graze(made: Puzzle) {
@@ -101,6 +99,11 @@ pub proof fn no_three_ropes_meet(made: Puzzle) {
     every third, ring in made.pile.rings {
       third == crossing.over or third == crossing.under or passes_clear_of(ring, crossing.at)
     }
+  } by {
+    // Naming the pair keeps the search short.
+    (upper, lower) = (min(crossing.over, crossing.under), max(crossing.over, crossing.under))
+    prove made.pile.overlap(upper, lower)
+    prove legible.is_readable_pair(made.pile.rings, upper, lower)
   }
 }
 

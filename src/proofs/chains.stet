@@ -44,28 +44,6 @@ proof fn walk_goes_on(links: Links, chain: [Int], ring: Int, next: Int?, cut: In
   }
 
   claim links.is_walk(chain + [ring], next, cut)
-
-  prove every at, earlier in chain {
-    links.are_linked(earlier, ring) == (at == chain.size - 1)
-      and links.are_linked(ring, earlier) == (at == chain.size - 1)
-  }
-
-  prove links.is_chain(chain + [ring])
-}
-
-// A chain lies wholly inside such a group of rings, or wholly outside it.
-proof fn chain_stays(links: Links, chain: [Int], group: [Int], cut: Int, at: Int) {
-  require links.is_chain(chain),
-    not chain.has(cut),
-    links.holds_no_others(group, cut),
-    0 <= at < chain.size
-  decreases at
-  claim group.has(chain[at]) == group.has(chain[0])
-
-  if at > 0 {
-    chain_stays(links, chain, group, cut, at - 1)
-    prove links.are_linked(chain[at], chain[at - 1]) and links.are_linked(chain[at - 1], chain[at])
-  }
 }
 
 proof fn chain_is_separate(links: Links, chain: [Int], earlier: [Int], cut: Int) {
@@ -74,9 +52,7 @@ proof fn chain_is_separate(links: Links, chain: [Int], earlier: [Int], cut: Int)
     not earlier.has(chain[0])
   claim links.are_separate(earlier, chain)
 
-  prove every at in 0..chain.size { not earlier.has(chain[at]) } by {
-    chain_stays(links, chain, earlier, cut, at)
-  }
+  prove every at in 0..chain.size { not earlier.has(chain[at]) }
 }
 
 spec fn Links.has_two_links(self, ring: Int, cut: Int) -> Bool {

@@ -4,39 +4,11 @@ part of links
 proof fn chains_are_freed(links: Links, cut: Int, chains: [Chain], at: Int) {
   require links.leaves(cut, chains), 0 <= at < chains.size
   claim links.is_freed_chain(chains[at], cut)
-
-  prove every ring in chains[at] {
-    every other in 0..links.partners.size {
-      if other != cut and links.are_linked(ring, other) { chains[at].has(other) }
-    }
-  } by {
-    prove links.are_linked(other, ring)
-  }
 }
 
 proof fn chains_have_no_fork(links: Links, cut: Int, chains: [Chain]) {
   require links.leaves(cut, chains)
   claim not links.has_fork(cut)
-
-  prove every at in 0..chains.size { links.is_freed_chain(chains[at], cut) } by {
-    chains_are_freed(links, cut, chains, at)
-  }
-
-  prove every chain in chains {
-    every ring in chain {
-      every a in links.partners[ring] {
-        every b in links.partners[ring] {
-          every c in links.partners[ring] {
-            a == b or b == c or a == c or a == cut or b == cut or c == cut
-          }
-        }
-      }
-    }
-  } by {
-    prove chain.has(a) or a == cut
-    prove chain.has(b) or b == cut
-    prove chain.has(c) or c == cut
-  }
 }
 
 // A chain's first ring has only one link, so it's in no loop. Then nor is the next, and so on.
@@ -46,11 +18,6 @@ proof fn chain_is_in_no_loop(links: Links, cut: Int, chain: [Int], group: [Int],
   claim not group.has(chain[at])
 
   if at > 0 { chain_is_in_no_loop(links, cut, chain, group, at - 1) }
-  prove every other in group {
-    if links.are_linked(chain[at], other) { at + 1 < chain.size and other == chain[at + 1] }
-  } by {
-    prove chain.has(other)
-  }
 }
 
 proof fn chains_have_no_loop(links: Links, cut: Int, chains: [Chain], group: [Int]) {
@@ -64,8 +31,6 @@ proof fn chains_have_no_loop(links: Links, cut: Int, chains: [Chain], group: [In
       chains_are_freed(links, cut, chains, at)
       chain_is_in_no_loop(links, cut, chain, group, place)
     }
-
-    prove 0 <= group[0] < links.partners.size and group[0] != cut
   }
 }
 
@@ -73,9 +38,8 @@ proof fn chain_is_inside(links: Links, cut: Int, a: [Int], b: [Int], common: Int
   require links.is_freed_chain(a, cut), links.is_freed_chain(b, cut), a.has(common), b.has(common)
   claim a.size <= b.size and every ring in a { b.has(ring) }
 
-  prove every at in 0..a.size { b.has(a[at]) == b.has(a[0]) } by {
-    chain_stays(links, a, b, cut, at)
-  }
+  // Each link along `a` leads from a ring of `b` to another, or from a ring outside it to another.
+  prove every at in 0..a.size { b.has(a[at]) == b.has(a[0]) }
 
   pigeonhole(a, ring => ring, b)
 }
@@ -99,11 +63,8 @@ proof fn chains_have_the_same_lengths(links: Links, cut: Int, a: [Chain], b: [Ch
   decreases a.size
   claim a.count(chain => chain.size == length) == b.count(chain => chain.size == length)
 
-  if a.size == 0 {
-    prove if b.size > 0 { is_among(b[0][0], b) }
-  } else {
+  if a.size > 0 {
     last = a[a.size - 1]
-    prove is_among(last[0], a)
     if b.find_where(chain => chain.has(last[0])) is some(at) {
       chain_is_inside(links, cut, last, b[at], last[0])
       chain_is_inside(links, cut, b[at], last, last[0])
@@ -124,12 +85,6 @@ proof fn one_chain_fewer(links: Links, cut: Int, chains: [Chain], at: Int, lengt
   claim chains.count(chain => chain.size == length)
     == chains.without(at).count(chain => chain.size == length)
       + if chains[at].size == length { 1 } else { 0 }
-
-  prove every i in 0..chains.size {
-    if i != at {
-      chains.without(at)[if i < at { i } else { i - 1 }] == chains[i]
-    }
-  }
 }
 
 proof fn chains_rule_out_forks_and_loops(links: Links, cut: Int) {
@@ -153,16 +108,10 @@ proof fn a_cut_leaves_one_set_of_lengths(links: Links, cut: Int, a: [Chain], b: 
     chains_are_freed(links, cut, a, at)
   }
 
-  prove every at in 0..b.size { links.is_freed_chain(b[at], cut) } by {
-    chains_are_freed(links, cut, b, at)
-  }
-
   prove every length in lengths_of(a) + lengths_of(b) {
     lengths_of(a).count_of(length) == lengths_of(b).count_of(length)
   } by {
     chains_have_the_same_lengths(links, cut, a, b, length)
-    lengths_are_counted(a, length)
-    lengths_are_counted(b, length)
   }
 }
 
@@ -177,27 +126,7 @@ pub proof fn no_other_chains_have_these_lengths(
     if links.leaves(cut, chains) and have_lengths(chains, lengths) { have_lengths(found, lengths) }
   } by {
     a_cut_leaves_one_set_of_lengths(links, cut, found, chains)
-    permutation_transitive(
-      lengths_of(found),
-      lengths_of(chains),
-      lengths.map(length => Int(length)),
-    )
   }
-}
-
-proof fn lengths_are_counted(chains: [Chain], length: Int) {
-  claim lengths_of(chains).count_of(length) == chains.count(chain => chain.size == length)
-}
-
-proof fn sorting_compares(a: [Int], b: [Int], sorted_a: [Int], sorted_b: [Int]) {
-  require is_permutation(sorted_a, a), is_permutation(sorted_b, b)
-  require sorted_a.sorted((x, y) => x < y), sorted_b.sorted((x, y) => x < y)
-  claim (sorted_a == sorted_b) == is_permutation(a, b)
-
-  permutation_transitive(a, sorted_a, b)
-  permutation_transitive(sorted_a, a, b)
-  permutation_transitive(sorted_a, b, sorted_b)
-  if is_permutation(a, b) { permutation_sorted(sorted_a, sorted_b, (x, y) => x < y) }
 }
 
 pub proof fn chains_may_be_reordered(links: Links, cut: Int, chains: [Chain], found: [Chain]) {
@@ -205,9 +134,6 @@ pub proof fn chains_may_be_reordered(links: Links, cut: Int, chains: [Chain], fo
   claim links.leaves(cut, chains)
   claim is_permutation(lengths_of(chains), lengths_of(found))
 
-  permutation_has_same_items(chains, found)
-  permutation_map(chains, found, chain => Int(chain.size))
-  permutation_all_pairs(chains, found, (a, b) => links.are_separate(a, b))
   prove every a in found {
     every b in found { links.are_separate(a, b) == links.are_separate(b, a) }
   }

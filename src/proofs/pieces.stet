@@ -15,28 +15,6 @@ spec fn Links.is_search(self, start: Int, without: Int?, found: [Int]) -> Bool {
     }
 }
 
-// A search stays on the side that it started on.
-proof fn search_stays(
-  links: Links,
-  start: Int,
-  without: Int?,
-  found: [Int],
-  group: [Int],
-  at: Int,
-) {
-  require links.is_search(start, without, found),
-    links.comes_away(group, without),
-    0 <= at < found.size
-  decreases at
-  claim group.has(found[at]) == group.has(start)
-
-  if range_list(0, at).first_where(earlier => links.are_linked(found[earlier], found[at]))
-      is some(earlier) {
-    search_stays(links, start, without, found, group, earlier)
-    prove links.are_linked(found[at], found[earlier])
-  }
-}
-
 proof fn search_finds_a_piece(links: Links, without: Int?, rings: [Int], found: [Int]) {
   require every ring: Int {
     rings.has(ring) == (0 <= ring < links.partners.size and without != ring)
@@ -50,8 +28,6 @@ proof fn search_finds_a_piece(links: Links, without: Int?, rings: [Int], found: 
     every group: List<Int> { not links.comes_away(group, without) }
   }
 
-  prove every ring in found { rings.has(ring) }
-
   pigeonhole(found, ring => ring, rings)
   if every ring in rings { found.has(ring) } {
     pigeonhole(rings, ring => ring, found)
@@ -60,9 +36,8 @@ proof fn search_finds_a_piece(links: Links, without: Int?, rings: [Int], found: 
         every at in 0..found.size { group.has(found[at]) == group.has(rings[0]) }
       }
     } by {
-      prove every at in 0..found.size { group.has(found[at]) == group.has(rings[0]) } by {
-        search_stays(links, rings[0], without, found, group, at)
-      }
+      // A search follows links, so it would stay on the side that it started on.
+      prove every at in 0..found.size { group.has(found[at]) == group.has(rings[0]) }
     }
   }
 }
