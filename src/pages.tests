@@ -2,6 +2,7 @@ import ./links { Length, Links }
 import ./maker
 import ./pile { Crossing }
 import ./reader { Drawn, Group, Page, between, read_page, read_rings }
+import ./samples { venn }
 
 type Short = Int where 1 <= it <= 5
 
@@ -16,6 +17,11 @@ test "a ring's letter and color depend on where it lies, and not on its place in
   upturned =
     plain_looks(rings.reversed()).map(look => Look { ..look, ring: rings.size - 1 - look.ring })
   expect upturned == plain_looks(rings)
+}
+
+test "rings that cross get different colors, and so do the key's chains" {
+  expect Set.of(plain_looks(venn()).map(look => look.color)).size == 3
+  expect Set.of(key_looks(maker.make([1, 2, 3, 4], 0)).map(look => look.color)).size == 5
 }
 
 // Finds the crossings from the paint alone. Just one rope has to be painted at each.
@@ -210,8 +216,8 @@ fn expect_tidy(page: Page) {
 
 test "every picture and line of text is on the page, and clear of the others" {
   set_time_limit(120s)
-  cases: List<List<Length>> = [[1, 1], [9], [3, 3, 3], [1, 2, 3, 4, 5, 6], [9, 10, 25]]
-  made = maker.make(cases[each(0..5)], 1)
+  cases: List<List<Length>> = [[1, 1], [9], [3, 3, 3], [1, 2, 3, 4, 5, 6], [9, 10, 25], [2, 90]]
+  made = maker.make(cases[each(0..6)], 1)
   expect_tidy(read_page(puzzle_page(made, "a long note ".repeat(20))))
   expect_tidy(read_page(key_page(made, "a long note ".repeat(20))))
 }

@@ -2,13 +2,15 @@
 import vectors { vec2 }
 import ./circle { Circle, Point }
 
-// `circle` is the middle of the rope, and `tag` is the disc that the letter is written on.
 pub data Drawn {
-  circle: Circle,
-  outlines: List<List<Point>>,
+  circle: Circle,               // the middle of the rope
+  outlines: List<List<Point>>,  // the areas that are filled with its color
   color: Text,
+  ink: List<Point>,  // points along the lines of its edges and its twist
+  widest_line: F64,
   letter: Text?,
-  tag: Circle?,
+  lettering: Area?,  // where the letter is written
+  tag: Circle?,      // the disc behind the letter
 }
 
 // A part of the page, in the page's units.
@@ -129,11 +131,28 @@ pub fn read_rings(svg: Str) -> List<Drawn> {
   svg.split_text(`<g class="ring"`).list()[1..].map(rest => {
     (group, _) = rest.cut_text("</g>")
     body = between(group, `<path d="M`, `Z"`) else panic("a ring has a body")
+    strokes =
+      group.lines().filter(line => line.starts_with("<path") and not line.contains(`stroke="none"`))
     Drawn {
       circle: middle_line(body),
       outlines: body.split_text("ZM").map(outline => flatten(outline)),
       color: between(group, `Z" fill="`, `"`) else panic("a ring has a color"),
       letter: between(group, "<text", "</text>").map(text => Text(text.cut('>').1 else "")),
+      ink: strokes.flat_map(stroke => {
+        path = between(stroke, `d="`, `"`) else panic("a path has data")
+        path.replace("Z", "").split('M').list()[1..].flat_map(part => flatten(part))
+      }),
+      widest_line: strokes
+          .map(stroke => if stroke.contains("stroke-width") {
+            attribute(stroke, "stroke-width")
+          } else {
+            1.0
+          })
+          .max()
+        else panic("a ring has lines"),
+      lettering: group.lines()
+        .first_where(line => line.starts_with("<text"))
+        .map(line => read_line(line).area),
       tag: read_circles(group).max_by(disc => disc.radius),
     }
   })

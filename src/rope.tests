@@ -27,6 +27,36 @@ test "only the upper rope is painted at a crossing" (seed: u16) {
   }
 }
 
+test "a rope's ink and color stop short of each rope that it passes under" (seed: u16) {
+  pile = maker.make([3, 3, 3], seed).pile
+  drawn = drawn_plainly(pile)
+  for crossing in pile.crossings() {
+    under = drawn[crossing.under]
+    for point in under.ink + under.outlines.flat_map(outline => outline) {
+      if (point - crossing.at).length() > 20.0 { continue }
+
+      // That's half of the upper rope, half of each one's line, and a pixel of bare paper.
+      expect pile.rings[crossing.over].distance_to(point) > 6.0 + under.widest_line + 1.0
+    }
+  }
+}
+
+test "a rope's edges are inked wherever it shows, and no ink strays from it" {
+  for rope in drawn_plainly(maker.make([3, 3, 3], each(0..3)).pile) {
+    expect rope.ink.all(point => rope.circle.distance_to(point) < 6.3)
+    for outline in rope.outlines { expect outline.all(point => rope.ink.has(point)) }
+  }
+}
+
+test "a letter fits on its disc, however long the letters run" {
+  letter = each("A", "AA", "AAA")
+  svg = draw(Pile { rings: [ring_at(40, 70)] }, [
+    Look { ring: 0, color: "tan", letter: Text(letter) },
+  ]).xml()
+  [Drawn { lettering: some(area), tag: some(tag), .. }] = read_rings(svg) else panic("no letter")
+  expect (area.low - tag.center).abs().max((area.high - tag.center).abs()).length() < tag.radius
+}
+
 test "a rope is painted all the way round, except where it passes under" {
   pile = maker.make([3, 3, 3], each(0..20)).pile
   crossings = pile.crossings()
