@@ -27,24 +27,41 @@ It plans the links (src/plan.stet), places the circles (layout), shakes them int
 the finished heap, and only a heap that it accepts can be put on a page.
 
 ## How sure it is
-**Checked on every run.** It's proved that no puzzle gets past these checks:
-- The heap hangs together, exactly one cut leaves the requested chains, and the puzzle's answer and
-  chains are that cut's.
-- No chain passes under one that's to be lifted after it.
-- No link reaches through a third ring. The rings are otherwise stacked flat, so this rules out
-  hidden tangles (src/pile.stet gives the argument, which isn't a machine proof).
-- Ropes cross at 45° or more, every crossing is over two and a half rope widths from any third
-  rope, and each letter has a clear spot.
-- Some overlaps aren't links, and the outlines still form one piece without the answer.
+**Checked on every run, by checks that are proved right.** The search isn't proved, so each heap is
+checked before it's drawn. It's proved that the checks skip no ring, pair, crossing or cut, and so
+that these hold of every puzzle (the lemmas at the end of src/puzzle.stet):
+- The answer leaves chains of the requested lengths, and no other cut does. They're plain lines of
+  linked rings, with every other ring in just one of them, and no link from one to another. Two
+  rings are linked just when each passes over the other.
+- Nothing is loose before the cut.
+- No ring of a chain passes under a ring of one that's to be lifted after it.
+- No link reaches through a ring that lies between its two.
+- Two ropes either stay 32 pixels apart, or cross at 45° or more and leave no thin sliver. Each
+  crossing is 32 pixels from any third rope, and each ring has a spot for its letter that far from
+  the ropes that cross it. A rope is 12 pixels wide, and these distances are from its middle.
+- Some rings overlap without being linked, and the outlines still form one piece without the answer.
 
-**Proved, inside those checks.** Trying the cuts misses no answer and no second answer, given what
-each cut leaves. The test of the lifting order is exact, given the crossings.
+It's also proved that a cut is only said to leave no chains if it leaves a fork or a loop.
+
+**Where the proofs stop.**
+- They take the measures in src/circle.stet on trust: whether two circles cross, where, at what
+  angle, and whether a point is inside one or how far from it. Those use floats, and are only tested.
+- They're about links and crossings, and not about moving real rope. That stacked rings with such
+  links hide no tangle is an argument in src/pile.stet, and not a machine proof.
+- They end before the drawing, and say nothing of the SVG or the command line.
+- They cover the calls that return. They don't show that the search ends or finds a puzzle, or that
+  it never panics.
 
 **Only tested.**
-- What a cut leaves. It's compared with a slow model, for every way of linking up to six rings.
-- The geometry, and reading the links from the crossings.
 - That the freed chains are true chains and come apart. A knot invariant, the link determinant,
   gives a second opinion on generated puzzles.
-- The drawing. Tests solve the puzzle from its SVG alone, and compare that with the key's SVG.
+- The puzzle's picture. Tests solve it from its SVG alone, for one to three chains, heaps with a
+  loop, and a few of up to 11 chains or 54 rings. They measure its crossings and letters there too.
+  Others check that a rope's color and ink stop short of each rope that it passes under.
+- The key. It shows the same heap, names and highlights the ring that solves it, and draws each freed
+  chain with just its neighbors linked, in an order that lifts off.
+- That pictures and text stay on the page and clear of each other, for heaps of up to 93 rings. The
+  tests read the SVG themselves and estimate the width of text, so no real renderer is tried.
 - That the search finds a puzzle, and that the answer is seldom the busiest, largest or most central
   ring (measured on three chains of three).
+- The options, exit codes and files. test/large.sh runs the built program on 301 rings.
