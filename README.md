@@ -27,9 +27,9 @@ It plans the links (src/plan.stet), places the circles (layout), shakes them int
 the finished heap, and only a heap that it accepts can be put on a page.
 
 ## How sure it is
-**Checked on every run, by checks that are proved right.** The search isn't proved, so each heap is
-checked before it's drawn. It's proved that the checks skip no ring, pair, crossing or cut, and so
-that these hold of every puzzle (the lemmas at the end of src/puzzle.stet):
+**Checked on every run.** The search isn't proved, so each heap is checked before it's drawn. It's
+proved that the checks skip no ring, pair, crossing or cut, and so that these hold of every puzzle
+(the lemmas at the end of src/puzzle.stet):
 - The answer leaves chains of the requested lengths, and no other cut does. They're plain lines of
   linked rings, with every other ring in just one of them, and no link from one to another. Two
   rings are linked just when each passes over the other.
@@ -45,7 +45,7 @@ It's also proved that a cut is only said to leave no chains if it leaves a fork 
 
 **Where the proofs stop.**
 - They take the measures in src/circle.stet on trust: whether two circles cross, where, at what
-  angle, and whether a point is inside one or how far from it. Those use floats, and are only tested.
+  angle, and whether a point is inside one or how far from it. They're only tested.
 - They're about links and crossings, and not about moving real rope. That stacked rings with such
   links hide no tangle is an argument in src/pile.stet, and not a machine proof.
 - They end before the drawing, and say nothing of the SVG or the command line.
@@ -58,8 +58,8 @@ It's also proved that a cut is only said to leave no chains if it leaves a fork 
 - The puzzle's picture. Tests solve it from its SVG alone, for one to three chains, heaps with a
   loop, and a few of up to 11 chains or 54 rings. They measure its crossings and letters there too.
   Others check that a rope's color and ink stop short of each rope that it passes under.
-- The key. It shows the same heap, names and highlights the ring that solves it, and draws each freed
-  chain with just its neighbors linked, in an order that lifts off.
+- The key. It shows the same heap, names and highlights the ring that solves it, and draws each
+  freed chain with just its neighbors linked, in an order that lifts off.
 - That pictures and text stay on the page and clear of each other, for heaps of up to 93 rings. The
   tests read the SVG themselves and estimate the width of text, so no real renderer is tried.
 - That the search finds a puzzle, and that the answer is seldom the busiest, largest or most central
