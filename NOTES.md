@@ -26,5 +26,6 @@
 - Letters run from left to right: A to Z, then AA and so on. On the puzzle's page, neither a ring's
   letter nor its color says anything about its links.
 - A wide heap makes a larger page, so that its ropes open at the usual width.
-- Existing files are replaced. If `--out` and `--key` name the same file, the command is refused and
-  the key isn't written. If that file was new, it's left holding the puzzle.
+- Existing files are replaced. If `--key` leads to the same place as the puzzle, whether that's saved
+  or printed, the command is refused and the key isn't written. If `--out` named a new file, it's
+  left holding the puzzle.

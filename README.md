@@ -64,4 +64,5 @@ It's also proved that a cut is only said to leave no chains if it leaves a fork 
   tests read the SVG themselves and estimate the width of text, so no real renderer is tried.
 - That the search finds a puzzle, and that the answer is seldom the busiest, largest or most central
   ring (measured on three chains of three).
-- The options, exit codes and files. test/large.sh runs the built program on 301 rings.
+- The options, exit codes and files. test/outputs.sh tries links, pipes and redirections, and
+  test/large.sh runs the built program on 301 rings.

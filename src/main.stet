@@ -34,11 +34,10 @@ fn save(made: Puzzle, footnote: Str, out: Path?, key: Path?) {
   io.save_or_print(key, add => add(pages.key_page(made, footnote)))
 }
 
-// Otherwise the answer would take the puzzle's place.
+// Otherwise the answer would take the puzzle's place. A printed puzzle may be going to a file too.
 fn refuse_same_file(out: Path?, key: Path?) {
-  if out is some(first) and key is some(second) and io.is_same_file(first, second) {
-    fail SameFile {}
-  }
+  printed: Path = "/dev/stdout"
+  if key is some(path) and io.is_same_file(out else printed, path) { fail SameFile {} }
 }
 
 fn main() -> u8 {
@@ -50,7 +49,7 @@ fn main() -> u8 {
   command = "rings {made.lengths.map(length => "{length}").join(" ")} --seed {seed}"
   save(made, command, options.out?.path(), options.key?.path()) catch e {
     return match e {
-      SameFile(_) => cli.report(cli.invalid("rings", "--out and --key name the same file"))
+      SameFile(_) => cli.report(cli.invalid("rings", "--key names the puzzle's own file"))
       io.Error(reason) => io.report(3, "rings: {reason}")
     }
   }
