@@ -69,6 +69,12 @@ test "a dozen chains fit around one ring" {
   expect_sound(make(lengths, 1), lengths)
 }
 
+test "so do more than a dozen" {
+  set_time_limit(120s)
+  lengths = List.filled(16, Length(3))
+  expect_sound(make(lengths, 0), lengths)
+}
+
 // A blind guess among ten rings would be right six times.
 test "picking the busiest, the largest or the most central ring seldom finds the answer" {
   set_time_limit(120s)
