@@ -1,4 +1,5 @@
 import ./legible
+import ./links { Length }
 import ./plan
 import ./samples { ring_at }
 
@@ -21,6 +22,21 @@ test "an arrangement is legible, and linked rings overlap" (
   rings = arrange(links, edit rng) else panic("it jammed")
   expect rings.size == a + b + c + 1
   expect legible.is_legible(rings) and crosses_every_partner(rings, links)
+}
+
+// The search has 200 tries, but each one that jams costs about as much as a whole puzzle.
+test "up to twenty chains are arranged within a few tries" {
+  set_time_limit(120s)
+  count = each(8, 12, 13, 16, 20)
+  (shortest, longest) = each((1, 2), (3, 3), (6, 6), (1, 9))
+  var rng = random.new(count)
+  lengths = List.filled_by(count, _ => Length(rng.between(shortest, longest)))
+  for _ in 0..20 {
+    links = plan.plan_links(lengths, edit rng) else panic("no plan")
+    if arrange(links, edit rng) is not none { return }
+  }
+
+  panic("every try jammed")
 }
 
 test "the quick test of one new ring agrees with the full test" {
