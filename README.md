@@ -16,8 +16,9 @@ Each number is the length of one chain, and 1 is a loose ring. The heap has one 
 to cut. The foot of each page has the command that makes it again, so you can add `--key` later.
 
 Two to four chains of two to six rings suit a printed page, and take a tenth of a second or so.
-Three chains of 100 take 3 s, and three of 330 take 20 s. With more than seven chains the answer
-tends to be the largest ring, and with more than a dozen the search may take minutes, or give up.
+Three chains of 100 take 3 s, three of 330 take 20 s, and twenty of six take 2 s. With more than
+twenty chains the search may take minutes, or give up. With more than seven, the answer tends to be
+the largest ring.
 
 It exits with 1 if it has no puzzle, 2 for a wrong command line, and 3 if it can't write a page.
 

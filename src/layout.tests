@@ -33,7 +33,9 @@ test "up to twenty chains are arranged within a few tries" {
   lengths = List.filled_by(count, _ => Length(rng.between(shortest, longest)))
   for _ in 0..20 {
     links = plan.plan_links(lengths, edit rng) else panic("no plan")
-    if arrange(links, edit rng) is not none { return }
+    rings = arrange(links, edit rng) else continue
+    expect legible.is_legible(rings) and crosses_every_partner(rings, links)
+    return
   }
 
   panic("every try jammed")

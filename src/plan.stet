@@ -10,6 +10,10 @@ pub const holder = 0
 // like an answer itself.
 const fork_chance = 0.6
 
+// With more chains than this, forks crowd the holder so that the layout jams. The holder's many
+// links give it away by then, so it takes each chain by an end.
+const max_chains_with_forks = 12
+
 // Returns links for which cutting the holder is the only way to leave these chains, or none if this
 // try has a second answer. The rings are numbered outward from the holder, so each of the others is
 // linked to an earlier one.
@@ -23,7 +27,7 @@ pub fn plan_links(lengths: [Length], edit rng: Rng) -> Links? {
     chain = ring_count
     for place in 1..length { pairs.push((chain + place - 1, chain + place)) }
 
-    held = held_place(length, edit rng)
+    held = if lengths.size <= max_chains_with_forks { held_place(length, edit rng) } else { 0 }
     pairs.push((holder, chain + held))
     if looped == index {
       nearby = [-3, -2, -1, 1, 2, 3].map(step => held + step).filter(place => 0 <= place < length)
