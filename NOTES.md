@@ -4,9 +4,20 @@
 - **Does the cut ring count as a piece?** We assume not. It's thrown away, so three chains of 3
   come from a heap of 10 rings. The puzzle's page says so.
 - **May a chain fork, or close into a necklace?** We assume not. A chain is a plain line of rings,
-  each linked only to its neighbors, and a chain of 1 is a loose ring.
+  each linked only to its neighbors, and a chain of 1 is a loose ring. The page doesn't say so, and a
+  reader who only counts rings can find a second answer: always with one chain, in 96% of puzzles
+  for `2 6`, and in 22% for `3 4`. In `2 6 --seed 1` the key says G, but F also leaves pieces of two
+  and six, with a loop in the six. The page could define a chain, or such heaps could be refused
+  when there are two chains.
 - **May a chain be loose before the cut?** We assume not. The whole heap hangs together, so the cut
   releases every chain.
+- **May the answer be easy to guess when there are many chains?** We assume so, since one ring holds
+  them all. For chains of three, it's the most central ring in 12% of puzzles with three chains, 37%
+  with four, 58% with five and 84% with seven. Such requests could be refused or get a warning.
+- **Should a request have a size limit?** We assume not. So 30 chains of three give up after a
+  minute, and `rings 3 3 3 123456`, with `--seed` forgotten, runs on for minutes without a word.
+- **Should the two pages be saved all or nothing?** We assume not. If the key can't be written, the
+  command fails with 3, and the new puzzle is left beside any old key.
 
 ## Rules that must always hold
 1. Exactly one ring can be cut to leave the chains that I asked for, and the key names that ring.
@@ -26,6 +37,7 @@
 - Letters run from left to right: A to Z, then AA and so on. On the puzzle's page, neither a ring's
   letter nor its color says anything about its links.
 - A wide heap makes a larger page, so that its ropes open at the usual width.
+- The key has six colors for chains, so with more chains they repeat.
 - Existing files are replaced. If `--key` leads to the same place as the puzzle, whether that's saved
   or printed, the command is refused and the key isn't written. If `--out` named a new file, it's
   left holding the puzzle.

@@ -17,8 +17,8 @@ to cut. The foot of each page has the command that makes it again, so you can ad
 
 Two to four chains of two to six rings suit a printed page, and take a tenth of a second or so.
 Three chains of 100 take 3 s, three of 330 take 20 s, and twenty of six take 2 s. With more than
-twenty chains the search may take minutes, or give up. With more than seven, the answer tends to be
-the largest ring.
+twenty chains the search may take minutes, or give up. With five or more, the answer is usually the
+most central ring, and with nine or more it's usually the largest too.
 
 It exits with 1 if it has no puzzle, 2 for a wrong command line, and 3 if it can't write a page.
 
@@ -33,7 +33,8 @@ proved that the checks skip no ring, pair, crossing or cut, and so that these ho
 (the lemmas at the end of src/puzzle.stet):
 - The answer leaves chains of the requested lengths, and no other cut does. They're plain lines of
   linked rings, with every other ring in just one of them, and no link from one to another. Two
-  rings are linked just when each passes over the other.
+  rings are linked just when each passes over the other. With one or two chains, another cut may
+  leave pieces of the same sizes, but then one of them has a fork or a loop.
 - Nothing is loose before the cut.
 - No ring of a chain passes under a ring of one that's to be lifted after it.
 - No link reaches through a ring that lies between its two.
@@ -47,6 +48,7 @@ It's also proved that a cut is only said to leave no chains if it leaves a fork 
 **Where the proofs stop.**
 - They take the measures in src/circle.stet on trust: whether two circles cross, where, at what
   angle, and whether a point is inside one or how far from it. They're only tested.
+- They don't say that a letter's spot is on its own ring. That's only tested too.
 - They're about links and crossings, and not about moving real rope. That stacked rings with such
   links hide no tangle is an argument in src/pile.stet, and not a machine proof.
 - They end before the drawing, and say nothing of the SVG or the command line.
@@ -63,7 +65,7 @@ It's also proved that a cut is only said to leave no chains if it leaves a fork 
   freed chain with just its neighbors linked, in an order that lifts off.
 - That pictures and text stay on the page and clear of each other, for heaps of up to 93 rings. The
   tests read the SVG themselves and estimate the width of text, so no real renderer is tried.
-- That the search finds a puzzle, and that the answer is seldom the busiest, largest or most central
-  ring (measured on three chains of three).
+- That the search finds a puzzle, for up to 16 chains, and a layout for up to 20.
+- That with three chains of three, the answer is seldom the busiest, largest or most central ring.
 - The options, exit codes and files. test/outputs.sh tries links, pipes and redirections, and
   test/large.sh runs the built program on 301 rings.
