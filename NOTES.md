@@ -6,9 +6,9 @@
 - **May a chain fork, or close into a necklace?** We assume not. A chain is a plain line of rings,
   each linked only to its neighbors, and a chain of 1 is a loose ring. The page doesn't say so, and a
   reader who only counts rings can find a second answer: always with one chain, in 96% of puzzles
-  for `2 6`, and in 22% for `3 4`. In `2 6 --seed 1` the key says G, but F also leaves pieces of two
-  and six, with a loop in the six. The page could define a chain, or such heaps could be refused
-  when there are two chains.
+  for `2 6`, in 22% for `3 4`, and in some for `2 3 6`. In `2 6 --seed 1` the key says G, but F also
+  leaves pieces of two and six, with a loop in the six. The page could define a chain, or such heaps
+  could be refused when there are several chains.
 - **May a chain be loose before the cut?** We assume not. The whole heap hangs together, so the cut
   releases every chain.
 - **May the answer be easy to guess when there are many chains?** We assume so, since one ring holds

@@ -33,8 +33,8 @@ proved that the checks skip no ring, pair, crossing or cut, and so that these ho
 (the lemmas at the end of src/puzzle.stet):
 - The answer leaves chains of the requested lengths, and no other cut does. They're plain lines of
   linked rings, with every other ring in just one of them, and no link from one to another. Two
-  rings are linked just when each passes over the other. With one or two chains, another cut may
-  leave pieces of the same sizes, but then one of them has a fork or a loop.
+  rings are linked just when each passes over the other. Another cut may leave pieces of the same
+  sizes, but then one of them has a fork or a loop.
 - Nothing is loose before the cut.
 - No ring of a chain passes under a ring of one that's to be lifted after it.
 - No link reaches through a ring that lies between its two.
