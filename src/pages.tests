@@ -1,3 +1,5 @@
+import codec
+import sha256
 import ./links { Length, Links }
 import ./maker
 import ./pile { Crossing }
@@ -220,4 +222,29 @@ test "every picture and line of text is on the page, and clear of the others" {
   made = maker.make(cases[each(0..6)], 1)
   expect_tidy(read_page(puzzle_page(made, "a long note ".repeat(20))))
   expect_tidy(read_page(key_page(made, "a long note ".repeat(20))))
+}
+
+// Sums up where each lettered ring lies, and which passes over which at each crossing.
+fn fingerprint(made: Puzzle) -> Text {
+  looks = plain_looks(made.pile.rings)
+  names = List.filled_by(looks.size, ring => look_of(ring, looks).letter else panic("no letter"))
+  places = looks.map(look => {
+    ring = made.pile.rings[look.ring]
+    [ring.center.x, ring.center.y, ring.radius].map(value => rope.number(value)).join(" ")
+  })
+
+  passes = made.pile.crossings().map(crossing => {
+    "{names[crossing.over]} over {names[crossing.under]} at {rope.number(crossing.at.x)}"
+  })
+
+  digest = codec.hex(sha256.sha256((places + passes.sorted()).join("\n")))
+  "{names[made.answer]} {digest.first_bytes(12)}"
+}
+
+// Puzzles have been printed from these seeds, and their keys may be wanted later.
+test "a seed keeps its heap, its letters and its answer" {
+  set_time_limit(120s)
+  cases: List<List<Length>> = [[4], [2, 6], [3, 3, 3], [1, 2, 3, 4, 5, 6], List.filled(13, 3)]
+  expect cases.map(lengths => fingerprint(maker.make(lengths, 1)))
+    == ["E 37128a4fa86d", "G 0e224c150f2d", "G 62bb3d954bed", "G 4de25e74a93a", "P 6af733ca53a3"]
 }
