@@ -248,3 +248,29 @@ test "a seed keeps its heap, its letters and its answer" {
   expect cases.map(lengths => fingerprint(maker.make(lengths, 1)))
     == ["E 37128a4fa86d", "G 0e224c150f2d", "G 62bb3d954bed", "G 4de25e74a93a", "P 6af733ca53a3"]
 }
+
+const definition = "A chain is a single line of linked rings, with no fork and no loop."
+
+// Returns the key's sentences about the other cuts.
+fn other_cuts_named(key: Page) -> List<Text> {
+  key.lines.map(line => line.text).filter(text => text.contains("Cutting"))
+}
+
+test "the puzzle says what a chain is, and the key why a cut with the right numbers is wrong" {
+  cases: List<(List<Length>, Int, Text, List<(Text, Text)>)> = [
+    ([2, 6], 1, "G", [("F", "loop")]),
+    ([3, 5], 2, "C", [("F", "fork")]),
+    ([4], 0, "B", [("C", "loop"), ("E", "loop")]),
+    ([3, 3, 3], 1, "G", []),
+  ]
+
+  (lengths, seed, answer, others) = cases[each(0..4)]
+  made = maker.make(lengths, seed)
+  key = read_page(key_page(made, ""))
+  expect key.lines[0].text == "Cut Ring {answer}"
+  expect other_cuts_named(key) == others.map(((ring, fault)) => {
+    "Cutting {ring} leaves the right numbers of rings, but with a {fault}."
+  })
+
+  expect read_page(puzzle_page(made, "")).words().contains("Which ring? {definition}")
+}
