@@ -1,5 +1,6 @@
 import codec
 import sha256
+import ./counter
 import ./links { Length, Links }
 import ./maker
 import ./pile { Crossing }
@@ -83,12 +84,35 @@ fn caption_of(group: Group, page: Page) -> Text {
   (below.min_by(line => line.area.low.y) else panic("there's no caption")).text
 }
 
+const definition = "A chain is a single line of linked rings, with no fork and no loop."
+
+// Returns the key's sentences about the other cuts.
+fn other_cuts_named(key: Page) -> List<Text> {
+  key.lines.map(line => line.text).filter(text => text.contains("Cutting"))
+}
+
+// Every other cut that a reader could defend by counting has to be answered, and rightly.
+fn expect_other_cuts_are_named(key: Page, shown: [Drawn], lengths: [Length], answer: Int) {
+  links = painted_links(shown)
+  var sentences = List<Text>()
+  for cut, ring in shown {
+    left = counter.count_after(links, cut)
+    if cut == answer or left.sizes != lengths.map(length => Int(length)).sorted() { continue }
+    expect left.has_loop or left.has_fork
+    letter = ring.letter else panic("a ring has no letter")
+    fault = if left.has_loop { "a loop" } else { "a fork" }
+    sentences.push("Cutting {letter} leaves the right numbers of rings, but with {fault}.")
+  }
+
+  expect other_cuts_named(key) == sentences
+}
+
 // Solves the printed puzzle as a reader would, and then holds the key to that.
 fn expect_key_is_right(lengths: [Length], seed: Int) {
   made = maker.make(lengths, seed)
   page = read_page(puzzle_page(made, ""))
   shown = page.groups[0].rings
-  expect page.words().contains("to leave {wording.pieces(lengths)}. Which ring?")
+  expect page.words().contains("to leave {wording.pieces(lengths)}. Which ring? {definition}")
   expect_readable(shown)
 
   crossings = painted_crossings(shown)
@@ -114,6 +138,9 @@ fn expect_key_is_right(lengths: [Length], seed: Int) {
   expect key.words().contains("No other cut leaves {wording.pieces(lengths)}.")
   expect key.words().contains("With ring {shown[answer].letter else ""} pulled out")
     == (lengths.size > 1)
+  expect_other_cuts_are_named(key, shown, lengths, answer)
+  expect_tidy(page)
+  expect_tidy(key)
 
   [glow] = heap.glows else panic("one ring has to glow")
   expect (glow.center - shown[answer].circle.center).length() < 0.5
@@ -161,6 +188,14 @@ test "a reader who solves the printed puzzle finds what the key shows" (
 
 test "so does one who has to leave two chains" (seed: u16, first: Short, second: Short) {
   expect_key_is_right([first, second], seed)
+}
+
+test "so does one who has to leave a short chain and a long one, where counting often misleads" (
+  seed: u16,
+  short: Short,
+  extra: Short,
+) {
+  expect_key_is_right([short, short + extra + 1], seed)
 }
 
 test "so does one whose heap has a loop" {
@@ -247,13 +282,6 @@ test "a seed keeps its heap, its letters and its answer" {
   cases: List<List<Length>> = [[4], [2, 6], [3, 3, 3], [1, 2, 3, 4, 5, 6], List.filled(13, 3)]
   expect cases.map(lengths => fingerprint(maker.make(lengths, 1)))
     == ["E 37128a4fa86d", "G 0e224c150f2d", "G 62bb3d954bed", "G 4de25e74a93a", "P 6af733ca53a3"]
-}
-
-const definition = "A chain is a single line of linked rings, with no fork and no loop."
-
-// Returns the key's sentences about the other cuts.
-fn other_cuts_named(key: Page) -> List<Text> {
-  key.lines.map(line => line.text).filter(text => text.contains("Cutting"))
 }
 
 test "the puzzle says what a chain is, and the key why a cut with the right numbers is wrong" {
