@@ -3,12 +3,6 @@
 ## Open questions
 - **Does the cut ring count as a piece?** We assume not. It's thrown away, so three chains of 3
   come from a heap of 10 rings. The puzzle's page says so.
-- **May a chain fork, or close into a necklace?** We assume not. A chain is a plain line of rings,
-  each linked only to its neighbors, and a chain of 1 is a loose ring. The page doesn't say so, and a
-  reader who only counts rings can find a second answer: always with one chain, in 96% of puzzles
-  for `2 6`, in 22% for `3 4`, and in some for `2 3 6`. In `2 6 --seed 1` the key says G, but F also
-  leaves pieces of two and six, with a loop in the six. The page could define a chain, or such heaps
-  could be refused when there are several chains.
 - **May a chain be loose before the cut?** We assume not. The whole heap hangs together, so the cut
   releases every chain.
 - **May the answer be easy to guess when there are many chains?** We assume so, since one ring holds
@@ -29,8 +23,16 @@
 5. The picture shows the same overs and unders that the answer was worked out from.
 6. I can't solve it from the outlines alone. Some rings only lie on each other, and the heap would
    still look like one piece with the right ring gone.
+7. The key names exactly the other cuts that leave the right numbers of rings, and is right about
+   each one's fork or loop.
+8. A seed gives the same heap, letters and answer as it did, so I can still get the key for a puzzle
+   that I've printed.
 
 ## Other rules
+- A chain is a plain line of rings, with no fork and no loop, and every puzzle's page says so.
+- Another cut may leave pieces of the right sizes that aren't all chains. The key gives each such
+  ring a sentence, in the order of their letters. It says "a loop" if any piece has one, and
+  otherwise "a fork".
 - A single chain may be asked for, but one of fewer than four rings is refused, since no heap has
   exactly one cut that leaves it.
 - The order of the lengths on the command line makes no difference.

@@ -3,7 +3,8 @@
 `rings` makes puzzles. A giant has dropped his rope rings in a heap, where some are linked and some
 only lie on each other. The reader has to find the one ring whose cut leaves chains of the lengths
 that you choose. The puzzle and its key are SVG pages. The key highlights the ring, and draws the
-freed chains apart, in the order that they lift off.
+freed chains apart, in the order that they lift off. It also names any other cut that leaves the
+right numbers of rings, and says whether a fork or a loop spoils it.
 
 ## Running it
 

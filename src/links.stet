@@ -229,6 +229,40 @@ pub fn Links.only_answer(self, lengths: [Length]) -> Int? {
   answer
 }
 
+// Returns the groups of rings that hang together once `cut` is thrown away, whatever their shapes.
+fn Links.pieces_after(self, cut: Int) -> List<List<Int>> {
+  var pieces = List<List<Int>>()
+  for start in 0..@ring_count() {
+    if start == cut or pieces.any(piece => piece.has(start)) { continue }
+    pieces.push(graph.reachable([start], ring => @partners_except(ring, cut)).keys())
+  }
+
+  pieces
+}
+
+// Takes away rings that have fewer than two links left. Only a loop's rings can hold out.
+fn Links.leaves_a_loop(self, cut: Int) -> Bool {
+  var rest = List.filled_by(@ring_count(), ring => Int(ring)).filter(ring => ring != cut)
+  while rest.find_where(ring => @links_within(rest, ring) < 2) is some(end) { rest.remove(end) }
+  not rest.is_empty()
+}
+
+fn Links.links_within(self, group: [Int], ring: Int) -> Size {
+  @partners_of(ring).count(other => group.has(other))
+}
+
+// What keeps pieces from being chains.
+pub type Fault = forked | looped
+
+// If this cut leaves pieces of the right sizes that aren't all chains, returns what's wrong with
+// them. A loop counts before a fork.
+pub fn Links.near_miss(self, cut: Int, lengths: [Length]) -> Fault? {
+  sizes = @pieces_after(cut).map(piece => Int(piece.size))
+  if not have_same_numbers(sizes, lengths.map(length => Int(length))) { return none }
+  if @chains_after(cut) is not none { return none }
+  if @leaves_a_loop(cut) { :looped } else { :forked }
+}
+
 // Whether a group has some of the rings but not all, and no link holds it to the rest. One ring
 // may be left out of the heap.
 pub spec fn Links.comes_away(self, group: [Int], without: Int?) -> Bool {

@@ -1,3 +1,4 @@
+import ./counter
 import ./samples { chosen_pairs }
 
 const line_of_four: List<(Int, Int)> = [(0, 1), (1, 2), (2, 3)]
@@ -64,6 +65,32 @@ test "each cut of every heap of up to six rings matches the slow model" {
           some(lengths) => expect links.is_solved_by(cut, lengths)
           none => expect links.chains_after(cut) is none
         }
+      }
+    }
+  }
+}
+
+test "a near miss has the right sizes, and a loop in any piece counts before a fork in another" {
+  // Ring 0 holds a star of four rings and a necklace of three.
+  star: List<(Int, Int)> = [(0, 1), (1, 2), (1, 3), (1, 4), (0, 5), (5, 6), (6, 7)]
+  expect Links(8, star).near_miss(0, [3, 4]) == :forked
+  expect Links(8, star + [(7, 5)]).near_miss(0, [4, 3]) == :looped
+  expect Links(8, star).near_miss(0, [2, 5]) is none
+  expect Links(8, star).near_miss(0, [7]) is none
+  expect Links(4, line_of_four).near_miss(1, [1, 2]) is none
+}
+
+test "the near misses of every heap of up to six rings match a reader who counts" {
+  set_time_limit(120s)
+  for ring_count in 2..=6 {
+    for choice in 0..1 << (ring_count * (ring_count - 1) / 2) {
+      links = Links(ring_count, chosen_pairs(ring_count, choice))
+      for cut in 0..ring_count {
+        left = counter.count_after(links, cut)
+        fault: Fault? = if left.has_loop { :looped } else if left.has_fork { :forked } else { none }
+        expect links.near_miss(cut, left.sizes.map(size => Length(size))) == fault
+        expect links.near_miss(cut, [ring_count - 1])
+          == if left.sizes.size == 1 { fault } else { none }
       }
     }
   }

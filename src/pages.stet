@@ -65,6 +65,7 @@ pub fn puzzle_page(made: Puzzle, footnote: Str) -> Text {
       + "Cut one ring and throw it away, to leave {wording.pieces(made.lengths)}. Which ring?",
     :body,
   )
+  page.write("A chain is a single line of linked rings, with no fork and no loop.", :body)
   page.show(heap)
   page.show_figures(
     [
@@ -114,6 +115,15 @@ fn key_looks(made: Puzzle) -> List<Look> {
   })
 }
 
+// Answers each cut that a reader could defend by counting, in the order of `looks`.
+fn near_misses(made: Puzzle, looks: [Look]) -> List<Text> {
+  links = made.pile.links()
+  looks.filter_map(look => {
+    fault = try links.near_miss(look.ring, made.lengths)
+    wording.near_miss(look.letter else panic("every ring has a letter"), fault)
+  })
+}
+
 // The same heap with the answer highlighted, and below it the freed chains, drawn apart.
 pub fn key_page(made: Puzzle, footnote: Str) -> Text {
   looks = key_looks(made)
@@ -128,6 +138,7 @@ pub fn key_page(made: Puzzle, footnote: Str) -> Text {
 
   var page = Sheet("Cut Ring {answer}")
   page.write("No other cut leaves {wording.pieces(made.lengths)}.", :body)
+  for sentence in near_misses(made, looks) { page.write(sentence, :body) }
   page.show(heap)
   if freed.size > 1 {
     page.write("With ring {answer} pulled out, the pieces lift off in this order:", :body)

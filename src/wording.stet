@@ -1,5 +1,5 @@
 // The English on the pages.
-import ./links { Length }
+import ./links { Fault, Length }
 
 const small_numbers: List<Text> = [
   "one", "two", "three", "four", "five", "six", "seven", "eight", "nine",
@@ -40,6 +40,16 @@ pub fn pieces(lengths: [Length]) -> Text {
 
   last = parts.pop() else panic("there's a length")
   if parts.is_empty() { last } else { "{parts.join(", ")} and {last}" }
+}
+
+// Says why cutting the ring with this letter isn't the answer, though the rings add up.
+pub fn near_miss(ring: Str, fault: Fault) -> Text {
+  shape = match fault {
+    :forked => "a fork"
+    :looped => "a loop"
+  }
+
+  "Cutting {ring} leaves the right numbers of rings, but with {shape}."
 }
 
 // Breaks text between words, into lines of at most `width` characters where it can.
