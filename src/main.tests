@@ -67,3 +67,24 @@ test "the key never takes the puzzle's place" with scenarios {
     expect read_file("both.svg") == run_command("-s 1").stdout
   })
 }
+
+test "a request past a limit is refused, with that limit" with scenarios {
+  with_tool(() => {
+    for (arguments, limit) in [
+      ("1 ".repeat(21), "20"),
+      ("200 201", "400"),
+      ("3 3 3 123456", "400"),
+      ("9223372036854775807 9223372036854775807", "400"),
+      ("3 3 3 99999999999999999999", "400"),
+      ("1 ".repeat(20) + "99999999999999999999", "20"),
+      ("401 ".repeat(21), "20"),
+    ] {
+      refused = run_command("{arguments} --seed 0 --out puzzle.svg")
+      expect refused.exit_code == 2 and refused.stdout == "" and read_file("puzzle.svg") is none
+      expect ["20", "400"].filter(number => refused.stderr.contains(number)) == [limit]
+    }
+
+    help = run_command("--help").stdout
+    expect help.contains("20") and help.contains("400")
+  })
+}
