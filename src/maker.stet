@@ -19,6 +19,9 @@ pub table Refusal | message: LogLine {
 // The same lengths, in any order, and the same seed always give the same puzzle.
 pub fn make(lengths: [Length], seed: Int) -> Puzzle {
   require not lengths.is_empty()
+
+  // Beyond this, the search can run for minutes or use up the memory.
+  proved require lengths.size <= 20 and lengths.sum() <= 400
   claim if succeeds { result.lengths == lengths.sorted() }
 
   if lengths is [only] and only < 4 { fail Refusal.impossible }
