@@ -8,8 +8,6 @@
 - **May the answer be easy to guess when there are many chains?** We assume so, since one ring holds
   them all. For chains of three, it's the most central ring in 12% of puzzles with three chains, 37%
   with four, 58% with five and 84% with seven. Such requests could be refused or get a warning.
-- **Should a request have a size limit?** We assume not. So 30 chains of three give up after a
-  minute, and `rings 3 3 3 123456`, with `--seed` forgotten, runs on for minutes without a word.
 - **Should the two pages be saved all or nothing?** We assume not. If the key can't be written, the
   command fails with 3, and the new puzzle is left beside any old key.
 
@@ -35,6 +33,8 @@
   otherwise "a fork".
 - A single chain may be asked for, but one of fewer than four rings is refused, since no heap has
   exactly one cut that leaves it.
+- A request past a limit is refused at once as a wrong command line, and the message gives that
+  limit, however large the number. If it's past both, the message gives 20.
 - The order of the lengths on the command line makes no difference.
 - Letters run from left to right: A to Z, then AA and so on. On the puzzle's page, neither a ring's
   letter nor its color says anything about its links.

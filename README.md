@@ -14,12 +14,12 @@ right numbers of rings, and says whether a fork or a loop spoils it.
     tmp/rings 2 3 5 --seed 7 --out tmp/puzzle.svg --key tmp/key.svg
 
 Each number is the length of one chain, and 1 is a loose ring. The heap has one more ring, the one
-to cut. The foot of each page has the command that makes it again, so you can add `--key` later.
+to cut. There can be at most 20 chains, and their lengths can add up to at most 400. The foot of
+each page has the command that makes it again, so you can add `--key` later.
 
 Two to four chains of two to six rings suit a printed page, and take a tenth of a second or so.
-Three chains of 100 take 3 s, three of 330 take 20 s, and twenty of six take 2 s. With more than
-twenty chains the search may take minutes, or give up. With five or more, the answer is usually the
-most central ring, and with nine or more it's usually the largest too.
+One chain of 400 takes 4 s, and twenty of 20 usually take 5 to 10 s. With five chains or more, the
+answer is usually the most central ring, and with nine or more it's usually the largest too.
 
 It exits with 1 if it has no puzzle, 2 for a wrong command line, and 3 if it can't write a page.
 
@@ -69,4 +69,4 @@ It's also proved that a cut is only said to leave no chains if it leaves a fork 
 - That the search finds a puzzle, for up to 16 chains, and a layout for up to 20.
 - That with three chains of three, the answer is seldom the busiest, largest or most central ring.
 - The options, exit codes and files. test/outputs.sh tries links, pipes and redirections, and
-  test/large.sh runs the built program on 301 rings.
+  test/large.sh runs the built program on 301 rings and at both limits.

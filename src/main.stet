@@ -4,13 +4,15 @@ import ./links { Length }
 import ./maker
 import ./pages
 import ./puzzle { Puzzle }
+import ./request
 
 // Makes a puzzle: which ring in a heap should be cut, to leave chains of these lengths?
+// There can be at most 20 chains, and their lengths can add up to at most 400.
 data Options {
-  lengths: List<Length>,  // how many rings each freed chain has (default: 3 3 3)
-  seed: Int?,             // the same seed gives the same puzzle (default: a random one)
-  out: cli.File?,         // save the puzzle as SVG, instead of printing it
-  key: cli.File?,         // save the answer key as SVG
+  lengths: List<Text>,  // how many rings each freed chain has (default: 3 3 3)
+  seed: Int?,           // the same seed gives the same puzzle (default: a random one)
+  out: cli.File?,       // save the puzzle as SVG, instead of printing it
+  key: cli.File?,       // save the answer key as SVG
 }
 
 Options is cli.Cli {
@@ -42,7 +44,11 @@ fn refuse_same_file(out: Path?, key: Path?) {
 
 fn main() -> u8 {
   options = cli.read<Options>("rings") catch e { return cli.report(e) }
-  lengths = if options.lengths.is_empty() { usual_lengths } else { options.lengths }
+  wanted = request.read_lengths(options.lengths) catch problem {
+    return cli.report(cli.invalid("rings", problem.message))
+  }
+
+  lengths = if wanted.is_empty() { usual_lengths } else { wanted }
   seed = options.seed else Random.below(random_seeds)
   made = maker.make(lengths, seed) catch refusal { return io.report(1, "rings: {refusal.message}") }
 
