@@ -63,6 +63,9 @@ test "without a seed, runs give different puzzles" with scenarios {
 test "the key never takes the puzzle's place" with scenarios {
   with_tool(() => {
     expect run_command("-s 1 -o both.svg -k ./both.svg").exit_code == 2
+    expect read_file("both.svg") is none
+
+    expect run_command("-s 1 -o both.svg").exit_code == 0
     expect run_command("-s 2 -o both.svg -k both.svg").exit_code == 2
     expect read_file("both.svg") == run_command("-s 1").stdout
   })
@@ -86,5 +89,19 @@ test "a request past a limit is refused, with that limit" with scenarios {
 
     help = run_command("--help").stdout
     expect help.contains("20") and help.contains("400")
+  })
+}
+
+test "a key that can't be saved leaves yesterday's puzzle, and prints no new one" with scenarios {
+  with_tool(() => {
+    write_file("p.svg", "yesterday's")
+    write_file("keys/old.svg", "old\n")
+    for key in ["nodir/k.svg", "keys"] {
+      for out in ["-o p.svg", ""] {
+        failed = run_command("3 3 -s 2 {out} -k {key}")
+        expect failed.exit_code == 3 and failed.stdout == "" and failed.stderr.contains(key)
+        expect read_file("p.svg") == "yesterday's" and read_file("keys/old.svg") == "old\n"
+      }
+    }
   })
 }
