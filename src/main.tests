@@ -1,5 +1,6 @@
 // These tests run the real main on a simulated machine.
-import server/scenarios { CommandResult, read_file, run_command, write_file }
+import file_details
+import server/scenarios { CommandResult, main_host, read_file, run_command, write_file }
 import ./reader { between, read_rings }
 
 fn with_tool(scene: fn()) { scenarios.run(main, autostart: false, scene) }
@@ -103,5 +104,75 @@ test "a key that can't be saved leaves yesterday's puzzle, and prints no new one
         expect read_file("p.svg") == "yesterday's" and read_file("keys/old.svg") == "old\n"
       }
     }
+  })
+}
+
+// Names for a page. `leads_to` is none if nothing is there and nothing can be made there.
+table Place       | typed: Str        | leads_to: Str?   | is_writable: Bool {
+  old_file        | "old.svg"         | "old.svg"        | true
+  link_to_old     | "link_to_old"     | "old.svg"        | true
+  old_in_folder   | "folder/old.svg"  | "folder/old.svg" | true
+  new_file        | "new.svg"         | "new.svg"        | true
+  new_by_dot      | "./new.svg"       | "new.svg"        | true
+  new_in_capitals | "NEW.svg"         | "new.svg"        | true
+  link_to_new     | "link_to_new"     | "new.svg"        | true
+  link_to_link    | "link_to_link"    | "new.svg"        | true
+  new_in_folder   | "folder/new.svg"  | "folder/new.svg" | true
+  in_missing      | "missing/new.svg" | none             | false
+  link_to_missing | "link_to_missing" | none             | false
+  below_a_file    | "old.svg/new.svg" | none             | false
+  folder          | "folder"          | "folder"         | false
+  read_only       | "read_only.svg"   | "read_only.svg"  | false
+  read_only_pipe  | "read_only_pipe"  | "read_only_pipe" | false
+  old_in_locked   | "locked/old.svg"  | "locked/old.svg" | false
+  new_in_locked   | "locked/new.svg"  | none             | false
+}
+
+fn make_places() {
+  main_host().edit_disk(disk => { disk.ignores_case = true })
+  for name in ["old.svg", "folder/old.svg", "read_only.svg", "locked/old.svg"] {
+    write_file(name, "old")
+  }
+
+  file_details.make_symlink("old.svg", "link_to_old")
+  file_details.make_symlink("new.svg", "link_to_new")
+  file_details.make_symlink("link_to_new", "link_to_link")
+  file_details.make_symlink("missing/new.svg", "link_to_missing")
+  file_details.make_pipe("read_only_pipe", 0o444)
+  file_details.chmod("read_only.svg", 0o444)
+  file_details.chmod("locked", 0o555)
+}
+
+// Every name on the disk, with its kind or its contents.
+fn everything() -> Map<Text, Text?> {
+  Map.of(io.walk(".", _ => true), entry => {
+    kind = entry.stat.kind
+    (entry.name.lower_ascii(), if kind == :file { read_file(entry.name) } else { kind.name })
+  })
+}
+
+test "wherever the pages go, both are saved or nothing changes" with scenarios {
+  set_time_limit(120s)
+  key = each(Place.all)
+  out = Place.all.get(each(-1..Place.all.size))
+  with_tool(() => {
+    make_places()
+    var expected = everything()
+    option = if out is some(place) { "--out {place.typed}" } else { "" }
+    ran = run_command("1 1 --seed 1 --key {key.typed} {option}")
+
+    if key.leads_to is not none and key.leads_to == out?.leads_to {
+      expect ran is CommandResult { exit_code: 2, stdout: "", .. }
+    } else if not key.is_writable or out?.is_writable == false {
+      expect ran is CommandResult { exit_code: 3, stdout: "", .. }
+    } else {
+      made = maker.make([1, 1], 1)
+      page = pages.puzzle_page(made, "rings 1 1 --seed 1")
+      expect ran == CommandResult { stdout: if out is none { page } else { "" } }
+      if out?.leads_to is some(file) { expected[file] = page }
+      if key.leads_to is some(file) { expected[file] = pages.key_page(made, "rings 1 1 --seed 1") }
+    }
+
+    expect everything() == expected
   })
 }

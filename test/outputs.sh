@@ -18,6 +18,7 @@ send() {
 
 ln -s a link_to_a
 ln -s b link_to_b
+mkdir folder
 failures=0
 
 complain() {
@@ -35,7 +36,7 @@ expect_both_pages() {
   done
 }
 
-# One place is refused, and gets no part of the key.
+# One place is refused, and gets no part of either page. Only the shell may have made its file.
 expect_refusal() {
   route=$1; shift
   for name in "$@"; do
@@ -43,12 +44,26 @@ expect_refusal() {
     send "$route" "$name"
     code=$?
     [ "$code" -eq 2 ] || complain "exit code $code"
-    [ ! -s a ] || cmp -s a puzzle.svg || complain "the puzzle's file holds something else"
+    [ ! -s a ] || complain "the puzzle's file was written"
+    case $route in saved | saved_by_link) [ ! -e a ] || complain "a new file was left" ;; esac
+  done
+}
+
+# A key that can't be saved stops the puzzle too.
+expect_failure() {
+  route=$1; shift
+  for name in "$@"; do
+    rm -f a b
+    send "$route" "$name"
+    code=$?
+    [ "$code" -eq 3 ] || complain "exit code $code"
+    [ ! -s a ] || complain "the puzzle was written"
   done
 }
 
 for way in saved saved_by_link printed appended saved_to_stdout piped; do
   expect_both_pages $way b link_to_b
+  expect_failure $way missing/b folder /proc/version
 done
 
 for way in saved saved_by_link printed appended saved_to_stdout; do
@@ -59,4 +74,21 @@ for way in printed appended saved_to_stdout piped; do
   expect_refusal $way /dev/stdout /dev/fd/1
 done
 
+# Named pipes are each opened once, the puzzle's first, so one reader can take them in turn.
+route=named_pipe name=key_pipe
+mkfifo puzzle_pipe key_pipe
+timeout 20 cat puzzle_pipe key_pipe > both &
+timeout 20 "$PROGRAM" 1 1 --seed 1 --out puzzle_pipe --key key_pipe || complain "exit code $?"
+wait
+cat puzzle.svg key.svg | cmp -s - both || complain "a page is missing or wrong"
+
+# A device or a stream takes the key too.
+route=saved name=/dev/null
+send "$route" "$name" && cmp -s a puzzle.svg || complain "the puzzle is missing or wrong"
+for name in /dev/stdout /dev/fd/3; do
+  send "$route" "$name" 3>&1 | cmp -s - key.svg || complain "the key is missing or wrong in a pipe"
+  send "$route" "$name" > b 3>&1 && cmp -s b key.svg || complain "the key is missing or wrong"
+done
+
+[ -L link_to_a ] && [ -L link_to_b ] || complain "a link was replaced"
 [ "$failures" -eq 0 ]
