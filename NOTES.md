@@ -8,8 +8,6 @@
 - **May the answer be easy to guess when there are many chains?** We assume so, since one ring holds
   them all. For chains of three, it's the most central ring in 12% of puzzles with three chains, 37%
   with four, 58% with five and 84% with seven. Such requests could be refused or get a warning.
-- **Should the two pages be saved all or nothing?** We assume not. If the key can't be written, the
-  command fails with 3, and the new puzzle is left beside any old key.
 
 ## Rules that must always hold
 1. Exactly one ring can be cut to leave the chains that I asked for, and the key names that ring.
@@ -25,6 +23,8 @@
    each one's fork or loop.
 8. A seed gives the same heap, letters and answer as it did, so I can still get the key for a puzzle
    that I've printed.
+9. A run that's refused changes no file and prints no page. Nor does one that fails because a page's
+   folder is missing, its name is a folder, or writing there isn't allowed.
 
 ## Other rules
 - A chain is a plain line of rings, with no fork and no loop, and every puzzle's page says so.
@@ -41,5 +41,6 @@
 - A wide heap makes a larger page, so that its ropes open at the usual width.
 - The key has six colors for chains, so with more chains they repeat.
 - Existing files are replaced. If `--key` leads to the same place as the puzzle, whether that's saved
-  or printed, the command is refused and the key isn't written. If `--out` named a new file, it's
-  left holding the puzzle.
+  or printed, the command is refused.
+- The puzzle is written before the key, and a named pipe is opened just once, so one reader can take
+  both pages in turn.

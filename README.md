@@ -22,6 +22,10 @@ One chain of 400 takes 4 s, and twenty of 20 usually take 5 to 10 s. With five c
 answer is usually the most central ring, and with nine or more it's usually the largest too.
 
 It exits with 1 if it has no puzzle, 2 for a wrong command line, and 3 if it can't write a page.
+If it refuses, or either page's folder is missing, its name is a folder or writing there isn't
+allowed, it prints no page and changes no file. A failure that only shows partway, such as a full
+disk, can leave the new puzzle saved or printed beside the old key, or with none. Each saved file is
+then wholly old or wholly new, but standard output, a pipe or a device may have had part of a page.
 
 ## How it works
 It plans the links (src/plan.stet), places the circles (layout), shakes them into a close heap

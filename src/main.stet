@@ -1,5 +1,7 @@
 import cli
+import file_details
 import io
+import unix { FileInfo }
 import ./links { Length }
 import ./maker
 import ./pages
@@ -25,21 +27,35 @@ const usual_lengths: List<Length> = [3, 3, 3]
 const random_seeds = 1_000_000
 
 type SameFile {}
+type OnlyTrying {}
 
 fn save(made: Puzzle, footnote: Str, out: Path?, key: Path?) {
-  refuse_same_file(out, key)
+  // The answer mustn't take the puzzle's place. A printed puzzle may be going to a file too.
+  printed: Path = "/dev/stdout"
+  if key is some(path) {
+    if io.is_same_file(out else printed, path) { fail SameFile {} }
+    check_can_save(path)
+  }
+
   io.save_or_print(out, add => add(pages.puzzle_page(made, footnote)))
-  if key is none { return }
+  key_path = key else return
 
   // Two names for a new file only show themselves now that it exists.
-  refuse_same_file(out, key)
+  if out is some(path) and io.is_same_file(path, key_path) {
+    io.remove(file_details.resolve_link(path))
+    fail SameFile {}
+  }
+
   io.save_or_print(key, add => add(pages.key_page(made, footnote)))
 }
 
-// Otherwise the answer would take the puzzle's place. A printed puzzle may be going to a file too.
-fn refuse_same_file(out: Path?, key: Path?) {
-  printed: Path = "/dev/stdout"
-  if key is some(path) and io.is_same_file(out else printed, path) { fail SameFile {} }
+// Begins a save and drops it, so it fails as a real one would but changes nothing.
+fn check_can_save(path: Path) {
+  // A named pipe's reader would take that for the whole page, so one that would open is left alone.
+  is_pipe = io.stat(path)?.kind == :pipe
+  if is_pipe and FileInfo.check_access(path, :write) is not :failed(_) { return }
+
+  io.save_or_print(path, _ => fail OnlyTrying {}) catch OnlyTrying(_) {}
 }
 
 fn main() -> u8 {

@@ -176,3 +176,20 @@ test "wherever the pages go, both are saved or nothing changes" with scenarios {
     expect everything() == expected
   })
 }
+
+test "a disk that fills up leaves each file whole, but may leave the new puzzle by the old key"
+    with scenarios {
+  with_tool(() => {
+    page = run_command("-s 1").stdout
+    has_room_for_one = each(false, true)
+    write_file("puzzle.svg", "old")
+    write_file("key.svg", "old")
+    var expected = everything()
+    if has_room_for_one { expected["puzzle.svg"] = page }
+
+    room = if has_room_for_one { page.size * 3 / 2 } else { page.size / 2 }
+    main_host().edit_disk(disk => { disk.free_bytes = room })
+    expect run_command("-s 1 -o puzzle.svg -k key.svg").exit_code == 3
+    expect everything() == expected
+  })
+}
