@@ -1,13 +1,7 @@
 # Notes
 
 ## Open questions
-- **Does the cut ring count as a piece?** We assume not. It's thrown away, so three chains of 3
-  come from a heap of 10 rings. The puzzle's page says so.
-- **May a chain be loose before the cut?** We assume not. The whole heap hangs together, so the cut
-  releases every chain.
-- **May the answer be easy to guess when there are many chains?** We assume so, since one ring holds
-  them all. For chains of three, it's the most central ring in 12% of puzzles with three chains, 37%
-  with four, 58% with five and 84% with seven. Such requests could be refused or get a warning.
+None.
 
 ## Rules that must always hold
 1. Exactly one ring can be cut to leave the chains that I asked for, and the key names that ring.
@@ -27,6 +21,10 @@
    folder is missing, its name is a folder, or writing there isn't allowed.
 
 ## Other rules
+- The cut ring is thrown away, so three chains of 3 come from a heap of 10 rings.
+- The heap is one piece before the cut, so the cut releases every chain.
+- With many chains the answer may be easy to guess. Such a request is still made, and README.md has
+  the only warning.
 - A chain is a plain line of rings, with no fork and no loop, and every puzzle's page says so.
 - Another cut may leave pieces of the right sizes that aren't all chains. The key gives each such
   ring a sentence, in the order of their letters. It says "a loop" if any piece has one, and
