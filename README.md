@@ -48,7 +48,13 @@ proved that the checks skip no ring, pair, crossing or cut, and so that these ho
   the ropes that cross it. A rope is 12 pixels wide, and these distances are from its middle.
 - Some rings overlap without being linked, and the outlines still form one piece without the answer.
 
-It's also proved that a cut is only said to leave no chains if it leaves a fork or a loop.
+**Also proved.**
+- A cut is only said to leave no chains if it leaves a fork or a loop.
+- The check behind the key's other cuts picks out a ring just when it isn't the answer and its cut
+  leaves pieces of the requested sizes. It says a loop just when some piece has one, and a fork only
+  when there's a fork and no loop. Putting that on the page is only tested.
+- A list of lengths is accepted just when they're positive whole numbers within both limits, and no
+  search starts beyond those limits.
 
 **Where the proofs stop.**
 - They take the measures in src/circle.stet on trust: whether two circles cross, where, at what
@@ -56,7 +62,7 @@ It's also proved that a cut is only said to leave no chains if it leaves a fork 
 - They don't say that a letter's spot is on its own ring. That's only tested too.
 - They're about links and crossings, and not about moving real rope. That stacked rings with such
   links hide no tangle is an argument in src/pile.stet, and not a machine proof.
-- They end before the drawing, and say nothing of the SVG or the command line.
+- They end before the drawing, and say nothing of the SVG, the options or the files.
 - They cover the calls that return. They don't show that the search ends or finds a puzzle, or that
   it never panics.
 
@@ -67,10 +73,13 @@ It's also proved that a cut is only said to leave no chains if it leaves a fork 
   loop, and a few of up to 11 chains or 54 rings. They measure its crossings and letters there too.
   Others check that a rope's color and ink stop short of each rope that it passes under.
 - The key. It shows the same heap, names and highlights the ring that solves it, and draws each
-  freed chain with just its neighbors linked, in an order that lifts off.
+  freed chain with just its neighbors linked, in an order that lifts off. It names the same other
+  cuts, in the same order, as a slow model finds by counting rings in the puzzle's picture.
+- That a seed keeps its heap, letters and answer, for five seeds.
 - That pictures and text stay on the page and clear of each other, for heaps of up to 93 rings. The
   tests read the SVG themselves and estimate the width of text, so no real renderer is tried.
 - That the search finds a puzzle, for up to 16 chains, and a layout for up to 20.
 - That with three chains of three, the answer is seldom the busiest, largest or most central ring.
-- The options, exit codes and files. test/outputs.sh tries links, pipes and redirections, and
+- The options, exit codes and files. A simulated disk tries missing folders, denied writes and
+  running out of room, and is compared before and after. test/outputs.sh tries links, pipes and redirections, and
   test/large.sh runs the built program on 301 rings and at both limits.

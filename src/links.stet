@@ -1,6 +1,6 @@
 // Which rings are linked to which, and what each cut would leave. Nothing here knows where the
 // rings lie. They're numbered from 0.
-part proofs/chains, proofs/cuts, proofs/pieces
+part proofs/chains, proofs/cuts, proofs/loops, proofs/pieces
 
 import graph
 
@@ -229,26 +229,121 @@ pub fn Links.only_answer(self, lengths: [Length]) -> Int? {
   answer
 }
 
+// Whether these rings are linked to no others, once the cut ring is gone.
+spec fn Links.holds_no_others(self, rings: [Int], cut: Int) -> Bool {
+  every ring in rings {
+    every other in 0..@partners.size {
+      if other != cut and @are_linked(ring, other) { rings.has(other) }
+    }
+  }
+}
+
+// Whether these are different rings that hang together in any shape, each from an earlier one, and
+// are linked to no others once `cut` is gone.
+pub spec fn Links.is_piece(self, piece: [Int], cut: Int) -> Bool {
+  piece.size > 0
+    and piece.all_distinct(ring => ring)
+    and not piece.has(cut)
+    and @holds_no_others(piece, cut)
+    and every at, ring in piece {
+      0 <= ring < @partners.size
+        and (at == 0 or any earlier in 0..at { @are_linked(piece[earlier], ring) })
+    }
+}
+
+pub spec fn Links.are_pieces(self, pieces: [List<Int>], cut: Int) -> Bool {
+  every at, piece in pieces {
+    @is_piece(piece, cut) and every earlier in 0..at {
+      every ring in piece { not pieces[earlier].has(ring) }
+    }
+  }
+}
+
+// Whether throwing away `cut` leaves just these pieces, which have every other ring once.
+pub spec fn Links.falls_into(self, cut: Int, pieces: [List<Int>]) -> Bool {
+  @are_pieces(pieces, cut) and every ring in 0..@partners.size {
+    ring == cut or any piece in pieces { piece.has(ring) }
+  }
+}
+
+// Whether a reader who only counts the rings in each piece would take this cut for an answer.
+pub spec fn Links.has_right_numbers(self, cut: Int, lengths: [Length]) -> Bool {
+  any pieces: List<List<Int>> { @falls_into(cut, pieces) and have_lengths(pieces, lengths) }
+}
+
 // Returns the groups of rings that hang together once `cut` is thrown away, whatever their shapes.
 fn Links.pieces_after(self, cut: Int) -> List<List<Int>> {
+  claim @falls_into(cut, result)
+
   var pieces = List<List<Int>>()
   for start in 0..@ring_count() {
+    invariant @are_pieces(pieces, cut)
+    invariant every ring in 0..start {
+      ring == cut or any piece in pieces { piece.has(ring) }
+    }
+
     if start == cut or pieces.any(piece => piece.has(start)) { continue }
-    pieces.push(graph.reachable([start], ring => @partners_except(ring, cut)).keys())
+    piece = @piece_with(start, cut)
+    prove every found in pieces {
+      every ring in piece { not found.has(ring) }
+    } by {
+      piece_is_on_one_side(self, cut, piece, found)
+    }
+
+    pieces.push(piece)
   }
 
   pieces
 }
 
+fn Links.piece_with(self, start: Int, cut: Int) -> List<Int> {
+  proved require 0 <= start < @ring_count() and start != cut
+  claim @is_piece(result, cut) and result[0] == start
+
+  reached = graph.reachable([start], ring => @partners_except(ring, cut))
+  prove every ring in reached.keys() {
+    every other in @partners_except(ring, cut) { reached.has(other) }
+  }
+
+  prove every ring in reached.keys() {
+    every other in 0..@partners.size {
+      if cut != other and @are_linked(ring, other) { reached.keys().has(other) }
+    }
+  } by {
+    prove @partners_except(ring, cut).has(other)
+  }
+
+  prove @is_search(start, cut, reached.keys())
+  reached.keys()
+}
+
 // Takes away rings that have fewer than two links left. Only a loop's rings can hold out.
 fn Links.leaves_a_loop(self, cut: Int) -> Bool {
+  claim result == any group: List<Int> { @is_loop(group, cut) }
+
   var rest = List.filled_by(@ring_count(), ring => Int(ring)).filter(ring => ring != cut)
-  while rest.find_where(ring => @links_within(rest, ring) < 2) is some(end) { rest.remove(end) }
+  prove every ring in 0..@partners.size { ring == cut or rest.has(ring) }
+  proof loops_are_made_of_rings(self, cut, rest)
+  while rest.first_where(ring => not @is_held_twice(ring, rest)) is some(end) {
+    invariant every ring in rest { 0 <= ring < @partners.size and ring != cut }
+    invariant @has_every_loop(rest, cut)
+
+    proof an_end_is_in_no_loop(self, cut, rest, end)
+    rest = rest.filter(ring => ring != end)
+  }
+
+  prove rest.is_empty() or @is_loop(rest, cut)
   not rest.is_empty()
 }
 
-fn Links.links_within(self, group: [Int], ring: Int) -> Size {
-  @partners_of(ring).count(other => group.has(other))
+fn Links.is_held_twice(self, ring: Int, group: [Int]) -> Bool {
+  claim result == any a in group {
+    any b in group { a != b and @are_linked(ring, a) and @are_linked(ring, b) }
+  }
+
+  held_by = @partners_of(ring).filter(other => group.has(other))
+  prove if held_by.size >= 2 { held_by.has(held_by[0]) and held_by.has(held_by[1]) }
+  held_by.size >= 2
 }
 
 // What keeps pieces from being chains.
@@ -257,9 +352,24 @@ pub type Fault = forked | looped
 // If this cut leaves pieces of the right sizes that aren't all chains, returns what's wrong with
 // them. A loop counts before a fork.
 pub fn Links.near_miss(self, cut: Int, lengths: [Length]) -> Fault? {
-  sizes = @pieces_after(cut).map(piece => Int(piece.size))
+  claim (result is not none) == (@has_right_numbers(cut, lengths) and not @is_answer(cut, lengths))
+  claim if result is some(fault) {
+    (fault == :looped) == any group: List<Int> { @is_loop(group, cut) }
+  }
+
+  claim if result == :forked { @has_fork(cut) }
+
+  pieces = @pieces_after(cut)
+  proof no_other_pieces_have_these_lengths(self, cut, pieces, lengths)
+  proof chains_rule_out_forks_and_loops(self, cut)
+  sizes = pieces.map(piece => Int(piece.size))
   if not have_same_numbers(sizes, lengths.map(length => Int(length))) { return none }
-  if @chains_after(cut) is not none { return none }
+  if @chains_after(cut) is some(chains) {
+    proof chains_are_pieces(self, cut, chains)
+    proof a_cut_leaves_one_set_of_lengths(self, cut, pieces, chains)
+    return none
+  }
+
   if @leaves_a_loop(cut) { :looped } else { :forked }
 }
 

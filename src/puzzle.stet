@@ -74,6 +74,14 @@ pub proof fn no_other_cut_does(made: Puzzle, cut: Int, chains: List<Chain>) {
   claim not (made.pile.links().leaves(cut, chains) and have_lengths(chains, made.lengths))
 }
 
+pub proof fn the_near_misses_are_the_other_cuts_that_add_up(made: Puzzle, cut: Int) {
+  require 0 <= cut < made.pile.rings.size
+  claim if made.pile.links().near_miss(cut, made.lengths) returns fault {
+    (fault is not none)
+      == (cut != made.answer and made.pile.links().has_right_numbers(cut, made.lengths))
+  }
+}
+
 pub proof fn no_chain_lies_on_an_earlier_one(
   made: Puzzle,
   turn: Int,

@@ -1,15 +1,6 @@
 // Why following the links from each end finds the chains, whenever there are any.
 part of links
 
-// Whether these rings are linked to no others, once the cut ring is gone.
-spec fn Links.holds_no_others(self, rings: [Int], cut: Int) -> Bool {
-  every ring in rings {
-    every other in 0..@partners.size {
-      if other != cut and @are_linked(ring, other) { rings.has(other) }
-    }
-  }
-}
-
 spec fn Links.is_freed_chain(self, chain: [Int], cut: Int) -> Bool {
   @is_chain(chain) and not chain.has(cut) and @holds_no_others(chain, cut)
 }

@@ -1,4 +1,4 @@
-// Why a cut can't be said to leave any other chains than those that `chains_after` finds.
+// Why a cut can't be said to leave any other chains or pieces than those that are found.
 part of links
 
 proof fn chains_are_freed(links: Links, cut: Int, chains: [Chain], at: Int) {
@@ -34,57 +34,76 @@ proof fn chains_have_no_loop(links: Links, cut: Int, chains: [Chain], group: [In
   }
 }
 
-proof fn chain_is_inside(links: Links, cut: Int, a: [Int], b: [Int], common: Int) {
-  require links.is_freed_chain(a, cut), links.is_freed_chain(b, cut), a.has(common), b.has(common)
+proof fn chains_are_pieces(links: Links, cut: Int, chains: [Chain]) {
+  require links.leaves(cut, chains)
+  claim links.falls_into(cut, chains)
+
+  prove every at in 0..chains.size { links.is_piece(chains[at], cut) } by {
+    chains_are_freed(links, cut, chains, at)
+    chain_is_a_piece(links, cut, chains[at])
+  }
+}
+
+proof fn chain_is_a_piece(links: Links, cut: Int, chain: [Int]) {
+  require links.is_freed_chain(chain, cut)
+  claim links.is_piece(chain, cut)
+
+  prove every at in 1..chain.size { links.are_linked(chain[at - 1], chain[at]) }
+}
+
+// Each link in `a` leads from a ring of `b` to another, or from a ring outside it to another.
+proof fn piece_is_on_one_side(links: Links, cut: Int, a: [Int], b: [Int]) {
+  require links.is_piece(a, cut), links.is_piece(b, cut)
+  claim every at in 0..a.size { b.has(a[at]) == b.has(a[0]) }
+}
+
+proof fn piece_is_inside(links: Links, cut: Int, a: [Int], b: [Int], common: Int) {
+  require links.is_piece(a, cut), links.is_piece(b, cut), a.has(common), b.has(common)
   claim a.size <= b.size and every ring in a { b.has(ring) }
 
-  // Each link along `a` leads from a ring of `b` to another, or from a ring outside it to another.
-  prove every at in 0..a.size { b.has(a[at]) == b.has(a[0]) }
-
+  piece_is_on_one_side(links, cut, a, b)
   pigeonhole(a, ring => ring, b)
 }
 
-spec fn Links.are_freed_chains(self, chains: [Chain], cut: Int) -> Bool {
-  every at, chain in chains {
-    @is_freed_chain(chain, cut) and every earlier in 0..at {
-      every ring in chain { not chains[earlier].has(ring) }
-    }
-  }
+spec fn is_among(ring: Int, pieces: [List<Int>]) -> Bool {
+  any piece in pieces { piece.has(ring) }
 }
 
-spec fn is_among(ring: Int, chains: [Chain]) -> Bool {
-  any chain in chains { chain.has(ring) }
-}
-
-// Take the last chain from one list, and the chain with the same rings from the other.
-proof fn chains_have_the_same_lengths(links: Links, cut: Int, a: [Chain], b: [Chain], length: Int) {
-  require links.are_freed_chains(a, cut), links.are_freed_chains(b, cut)
+// Take the last piece from one list, and the piece with the same rings from the other.
+proof fn pieces_have_the_same_lengths(
+  links: Links,
+  cut: Int,
+  a: [List<Int>],
+  b: [List<Int>],
+  length: Int,
+) {
+  require links.are_pieces(a, cut), links.are_pieces(b, cut)
   require every ring in 0..links.partners.size { is_among(ring, a) == is_among(ring, b) }
   decreases a.size
-  claim a.count(chain => chain.size == length) == b.count(chain => chain.size == length)
+  claim a.count(piece => piece.size == length) == b.count(piece => piece.size == length)
 
   if a.size > 0 {
     last = a[a.size - 1]
-    if b.find_where(chain => chain.has(last[0])) is some(at) {
-      chain_is_inside(links, cut, last, b[at], last[0])
-      chain_is_inside(links, cut, b[at], last, last[0])
-      one_chain_fewer(links, cut, a, a.size - 1, length)
-      one_chain_fewer(links, cut, b, at, length)
-      chains_have_the_same_lengths(links, cut, a.without(a.size - 1), b.without(at), length)
+    if b.find_where(piece => piece.has(last[0])) is some(at) {
+      piece_is_inside(links, cut, last, b[at], last[0])
+      piece_is_inside(links, cut, b[at], last, last[0])
+      one_piece_fewer(links, cut, a, a.size - 1, length)
+      one_piece_fewer(links, cut, b, at, length)
+      pieces_have_the_same_lengths(links, cut, a.without(a.size - 1), b.without(at), length)
     }
   }
 }
 
-proof fn one_chain_fewer(links: Links, cut: Int, chains: [Chain], at: Int, length: Int) {
-  require links.are_freed_chains(chains, cut), 0 <= at < chains.size
-  claim links.are_freed_chains(chains.without(at), cut)
+proof fn one_piece_fewer(links: Links, cut: Int, pieces: [List<Int>], at: Int, length: Int) {
+  require links.are_pieces(pieces, cut), 0 <= at < pieces.size
+  claim links.are_pieces(pieces.without(at), cut)
   claim every ring in 0..links.partners.size {
-    is_among(ring, chains.without(at)) == (is_among(ring, chains) and not chains[at].has(ring))
+    is_among(ring, pieces.without(at)) == (is_among(ring, pieces) and not pieces[at].has(ring))
   }
 
-  claim chains.count(chain => chain.size == length)
-    == chains.without(at).count(chain => chain.size == length)
-      + if chains[at].size == length { 1 } else { 0 }
+  claim pieces.count(piece => piece.size == length)
+    == pieces.without(at).count(piece => piece.size == length)
+      + if pieces[at].size == length { 1 } else { 0 }
 }
 
 proof fn chains_rule_out_forks_and_loops(links: Links, cut: Int) {
@@ -100,18 +119,30 @@ proof fn chains_rule_out_forks_and_loops(links: Links, cut: Int) {
   }
 }
 
-proof fn a_cut_leaves_one_set_of_lengths(links: Links, cut: Int, a: [Chain], b: [Chain]) {
-  require links.leaves(cut, a), links.leaves(cut, b)
+proof fn a_cut_leaves_one_set_of_lengths(links: Links, cut: Int, a: [List<Int>], b: [List<Int>]) {
+  require links.falls_into(cut, a), links.falls_into(cut, b)
   claim is_permutation(lengths_of(a), lengths_of(b))
-
-  prove every at in 0..a.size { links.is_freed_chain(a[at], cut) } by {
-    chains_are_freed(links, cut, a, at)
-  }
 
   prove every length in lengths_of(a) + lengths_of(b) {
     lengths_of(a).count_of(length) == lengths_of(b).count_of(length)
   } by {
-    chains_have_the_same_lengths(links, cut, a, b, length)
+    pieces_have_the_same_lengths(links, cut, a, b, length)
+  }
+}
+
+proof fn no_other_pieces_have_these_lengths(
+  links: Links,
+  cut: Int,
+  found: [List<Int>],
+  lengths: [Length],
+) {
+  require links.falls_into(cut, found)
+  claim every pieces: List<List<Int>> {
+    if links.falls_into(cut, pieces) and have_lengths(pieces, lengths) {
+      have_lengths(found, lengths)
+    }
+  } by {
+    a_cut_leaves_one_set_of_lengths(links, cut, found, pieces)
   }
 }
 
@@ -125,6 +156,8 @@ pub proof fn no_other_chains_have_these_lengths(
   claim every chains: List<Chain> {
     if links.leaves(cut, chains) and have_lengths(chains, lengths) { have_lengths(found, lengths) }
   } by {
+    chains_are_pieces(links, cut, found)
+    chains_are_pieces(links, cut, chains)
     a_cut_leaves_one_set_of_lengths(links, cut, found, chains)
   }
 }
