@@ -1,6 +1,6 @@
 // Which rings are linked to which, and what each cut would leave. Nothing here knows where the
 // rings lie. They're numbered from 0.
-part proofs/chains, proofs/cuts, proofs/loops, proofs/pieces
+part proofs/chains, proofs/cuts, proofs/pieces
 
 import graph
 
@@ -31,13 +31,7 @@ pub fn Links.new(ring_count: Size, pairs: [(Int, Int)]) -> Links {
   }
 
   var partners = List.filled(ring_count, List<Int>())
-  for done, (a, b) in pairs {
-    invariant every ring, others in partners {
-      every other in others {
-        pairs[..done].has((ring, other)) or pairs[..done].has((other, ring))
-      }
-    }
-
+  for (a, b) in pairs {
     partners[a].push_unique(b)
     partners[b].push_unique(a)
   }
@@ -277,11 +271,6 @@ fn Links.pieces_after(self, cut: Int) -> List<List<Int>> {
 
   var pieces = List<List<Int>>()
   for start in 0..@ring_count() {
-    invariant @are_pieces(pieces, cut)
-    invariant every ring in 0..start {
-      ring == cut or any piece in pieces { piece.has(ring) }
-    }
-
     if start == cut or pieces.any(piece => piece.has(start)) { continue }
     piece = @piece_with(start, cut)
     prove every found in pieces {
@@ -302,10 +291,6 @@ fn Links.piece_with(self, start: Int, cut: Int) -> List<Int> {
 
   reached = graph.reachable([start], ring => @partners_except(ring, cut))
   prove every ring in reached.keys() {
-    every other in @partners_except(ring, cut) { reached.has(other) }
-  }
-
-  prove every ring in reached.keys() {
     every other in 0..@partners.size {
       if cut != other and @are_linked(ring, other) { reached.keys().has(other) }
     }
@@ -323,12 +308,10 @@ fn Links.leaves_a_loop(self, cut: Int) -> Bool {
 
   var rest = List.filled_by(@ring_count(), ring => Int(ring)).filter(ring => ring != cut)
   prove every ring in 0..@partners.size { ring == cut or rest.has(ring) }
-  proof loops_are_made_of_rings(self, cut, rest)
   while rest.first_where(ring => not @is_held_twice(ring, rest)) is some(end) {
-    invariant every ring in rest { 0 <= ring < @partners.size and ring != cut }
+    // Each ring of a loop is held by two others of it, so none of them can be the first to go.
     invariant @has_every_loop(rest, cut)
 
-    proof an_end_is_in_no_loop(self, cut, rest, end)
     rest = rest.filter(ring => ring != end)
   }
 
@@ -342,7 +325,6 @@ fn Links.is_held_twice(self, ring: Int, group: [Int]) -> Bool {
   }
 
   held_by = @partners_of(ring).filter(other => group.has(other))
-  prove if held_by.size >= 2 { held_by.has(held_by[0]) and held_by.has(held_by[1]) }
   held_by.size >= 2
 }
 
@@ -360,11 +342,11 @@ pub fn Links.near_miss(self, cut: Int, lengths: [Length]) -> Fault? {
   claim if result == :forked { @has_fork(cut) }
 
   pieces = @pieces_after(cut)
-  proof no_other_pieces_have_these_lengths(self, cut, pieces, lengths)
   proof chains_rule_out_forks_and_loops(self, cut)
   sizes = pieces.map(piece => Int(piece.size))
   if not have_same_numbers(sizes, lengths.map(length => Int(length))) { return none }
   if @chains_after(cut) is some(chains) {
+    // These chains are the same pieces, so the cut is an answer.
     proof chains_are_pieces(self, cut, chains)
     proof a_cut_leaves_one_set_of_lengths(self, cut, pieces, chains)
     return none

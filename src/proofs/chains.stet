@@ -77,3 +77,11 @@ proof fn the_rest_is_a_loop(links: Links, is_taken: [Bool], chains: [Chain], cut
 
   prove links.is_loop(rest, cut)
 }
+
+spec fn Links.has_every_loop(self, rings: [Int], cut: Int) -> Bool {
+  every group: List<Int> {
+    if @is_loop(group, cut) {
+      every ring in group { rings.has(ring) }
+    }
+  }
+}

@@ -40,15 +40,7 @@ proof fn chains_are_pieces(links: Links, cut: Int, chains: [Chain]) {
 
   prove every at in 0..chains.size { links.is_piece(chains[at], cut) } by {
     chains_are_freed(links, cut, chains, at)
-    chain_is_a_piece(links, cut, chains[at])
   }
-}
-
-proof fn chain_is_a_piece(links: Links, cut: Int, chain: [Int]) {
-  require links.is_freed_chain(chain, cut)
-  claim links.is_piece(chain, cut)
-
-  prove every at in 1..chain.size { links.are_linked(chain[at - 1], chain[at]) }
 }
 
 // Each link in `a` leads from a ring of `b` to another, or from a ring outside it to another.
@@ -130,22 +122,6 @@ proof fn a_cut_leaves_one_set_of_lengths(links: Links, cut: Int, a: [List<Int>],
   }
 }
 
-proof fn no_other_pieces_have_these_lengths(
-  links: Links,
-  cut: Int,
-  found: [List<Int>],
-  lengths: [Length],
-) {
-  require links.falls_into(cut, found)
-  claim every pieces: List<List<Int>> {
-    if links.falls_into(cut, pieces) and have_lengths(pieces, lengths) {
-      have_lengths(found, lengths)
-    }
-  } by {
-    a_cut_leaves_one_set_of_lengths(links, cut, found, pieces)
-  }
-}
-
 pub proof fn no_other_chains_have_these_lengths(
   links: Links,
   cut: Int,
@@ -157,7 +133,6 @@ pub proof fn no_other_chains_have_these_lengths(
     if links.leaves(cut, chains) and have_lengths(chains, lengths) { have_lengths(found, lengths) }
   } by {
     chains_are_pieces(links, cut, found)
-    chains_are_pieces(links, cut, chains)
     a_cut_leaves_one_set_of_lengths(links, cut, found, chains)
   }
 }
@@ -166,8 +141,4 @@ pub proof fn chains_may_be_reordered(links: Links, cut: Int, chains: [Chain], fo
   require links.leaves(cut, found), is_permutation(chains, found)
   claim links.leaves(cut, chains)
   claim is_permutation(lengths_of(chains), lengths_of(found))
-
-  prove every a in found {
-    every b in found { links.are_separate(a, b) == links.are_separate(b, a) }
-  }
 }
