@@ -219,6 +219,12 @@ test "so does one whose letters run past Z, in long chains or many" {
   expect_key_is_right(cases[each(0..3)], each(1, 2))
 }
 
+test "a key can name several rings, with both faults, and AA comes after Y" {
+  expect_key_is_right([30], 9)
+  sentences = other_cuts_named(read_page(key_page(maker.make([30], 9), "")))
+  expect sentences.filter_map(sentence => between(sentence, " ", " ")) == ["H", "R", "Y", "AA"]
+}
+
 test "the legend shows a link, and a pair that isn't one, and says which is which" {
   page = read_page(puzzle_page(maker.make([1, 1], 0), ""))
   [_, linked, lying] = page.groups else panic("the page has a heap and two samples")
