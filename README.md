@@ -78,8 +78,9 @@ proved that the checks skip no ring, pair, crossing or cut, and so that these ho
 - That a seed keeps its heap, letters and answer, for five seeds.
 - That pictures and text stay on the page and clear of each other, for heaps of up to 93 rings. The
   tests read the SVG themselves and estimate the width of text, so no real renderer is tried.
-- That the search finds a puzzle, for up to 16 chains, and a layout for up to 20.
+- That the search finds a puzzle, for up to 16 chains and two requests of 20, and a layout for up
+  to 20.
 - That with three chains of three, the answer is seldom the busiest, largest or most central ring.
 - The options, exit codes and files. A simulated disk tries missing folders, denied writes and
-  running out of room, and is compared before and after. test/outputs.sh tries links, pipes and redirections, and
-  test/large.sh runs the built program on 301 rings and at both limits.
+  running out of room, and is compared before and after. test/outputs.sh tries links, pipes and
+  redirections, and test/large.sh runs the built program on 301 rings and at both limits.

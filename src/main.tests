@@ -93,6 +93,14 @@ test "a request past a limit is refused, with that limit" with scenarios {
   })
 }
 
+test "a request right at the limit on chains gets both pages" with scenarios {
+  with_tool(() => {
+    expect run_command("1 ".repeat(20) + "--seed 0 --out p.svg --key k.svg") == CommandResult {}
+    expect read_rings(read_file("p.svg") else "").count(ring => ring.letter is not none) == 21
+    expect (read_file("k.svg") else "").contains("No other cut leaves 20 loose rings.")
+  })
+}
+
 test "a key that can't be saved leaves yesterday's puzzle, and prints no new one" with scenarios {
   with_tool(() => {
     write_file("p.svg", "yesterday's")
