@@ -17,8 +17,17 @@ None.
    each one's fork or loop.
 8. A seed gives the same heap, letters and answer as it did, so I can still get the key for a puzzle
    that I've printed.
-9. A run that's refused changes no file and prints no page. Nor does one that fails because a page's
-   folder is missing, its name is a folder, or writing there isn't allowed.
+9. A run that's refused changes no file and prints no page or list. Nor does one that fails because
+   a page's folder is missing, its name is a folder, or writing there isn't allowed.
+10. No book has a repeat: two puzzles with the same lengths, and the same links between the same
+    letters.
+11. Each puzzle in a book has the heap, letters and answer that the command at its foot gives alone.
+12. Key N and line N of the list belong to puzzle N. A plan and seed give the same list on either
+    paper, with or without `--key`.
+13. I can read every crossing on paper. Each page takes one sheet, and nothing is cut off,
+    overprinted or within 12 mm of an edge. Ropes are 1.5 to 3 mm wide in a puzzle's heap, and at
+    least 1.2 mm in a key's.
+14. A book's file of puzzles holds no answers, even hidden.
 
 ## Other rules
 - The cut ring is thrown away, so three chains of 3 come from a heap of 10 rings.
@@ -36,9 +45,25 @@ None.
 - The order of the lengths on the command line makes no difference.
 - Letters run from left to right: A to Z, then AA and so on. On the puzzle's page, neither a ring's
   letter nor its color says anything about its links.
-- A wide heap makes a larger page, so that its ropes open at the usual width.
+- Outside a book, a wide heap makes a larger page, so that its ropes open at the usual width.
 - The key has six colors for chains, so with more chains they repeat.
 - Existing files are replaced. If `--key` leads to the same place as the puzzle, whether that's saved
   or printed, the command is refused.
 - The puzzle is written before the key, and a named pipe is opened just once, so one reader can take
   both pages in turn.
+
+### Books
+- Every line of a plan has to give its lengths, and a named puzzle its seed, spelled `--seed N`. A
+  comment can't follow on the same line. A comment needn't be UTF-8.
+- The first line at fault is the one that's reported. In a plan of more than 100 puzzles, that's the
+  line that passes 100. A line that's past both 20 chains and 30 rings is told 20.
+- A line fails at the 50th seed in a row that it passes over. The count starts again with each line,
+  and with each puzzle that it takes. The seeds run out after 9223372036854775807.
+- A named puzzle doesn't move the seed that a drawing line starts from.
+- A heap is too large if its puzzle or its key doesn't fit, on either paper, even without `--key`.
+- A rope's width is measured between the middles of its two outlines. A key's ropes are at most 3 mm
+  too. The freed chains' are at least 1.2 mm, and the legend's at least 1.5 mm.
+- A book's pages have no background tint.
+- The places and the plan are checked before the search, and whether the files can be saved after
+  it. Two names for one new file are only found out then too.
+- If the list can't be printed, the run exits with 3, and the files stay saved.
