@@ -1,8 +1,10 @@
 // The pages that readers see.
+import markup
 import vectors { vec2 }
 import ./circle { Circle, Side }
 import ./legible
 import ./links { Chain }
+import ./paper { Paper, millimeter }
 import ./pile { Pile }
 import ./puzzle { Puzzle }
 import ./rope { Look }
@@ -20,6 +22,17 @@ const answer_color = "#d42a1e"
 const chain_radius = 62.0
 const chain_step = 91.0
 const chain_scale = 0.78
+
+// On paper, a puzzle's ropes are at least 1.5 mm wide, in the legend as in the heap.
+const thinnest_in_puzzle = millimeter * 15 / 10
+const legend_scale_on_paper = 0.68
+
+// A key on paper takes the first of these that fits. In each, the freed chains' ropes are about as
+// wide as the thinnest that the heap may have, and a row of them is about as wide as the paper.
+table KeyLayout | chain_scale: F64 | per_row: Int | thinnest_in_heap: Int {
+  roomy         | 0.78             | 11           | millimeter * 17 / 10
+  tight         | 0.55             | 17           | millimeter * 12 / 10
+}
 
 // Returns the rings in the order of their letters, which run from left to right. They're drawn in
 // that order too, so neither the picture nor its source tells how the heap was built.
@@ -56,26 +69,44 @@ fn sample_pair(clasp: Side?, caption: Str) -> Figure {
 // A wide heap is shrunk to fit the page, so the page opens larger to make up for it.
 fn zoom_for(heap: Picture) -> F64 { max(1.0, heap.size.x / column_width) }
 
-// `footnote` says how to make the same puzzle again.
-pub fn puzzle_page(made: Puzzle, footnote: Str) -> Text {
-  heap = picture(made.pile, plain_looks(made.pile.rings))
-  var page = Sheet("Which Ring to Cut?")
+const question = "Which Ring to Cut?"
+
+fn ask(edit page: Sheet, made: Puzzle) {
   page.write(
     "A giant has dropped his rope rings in a heap. Some are linked, and some only lie on each other. "
       + "Cut one ring and throw it away, to leave {wording.pieces(made.lengths)}. Which ring?",
     :body,
   )
   page.write("A chain is a single line of linked rings, with no fork and no loop.", :body)
+}
+
+fn legend() -> List<Figure> {
+  [
+    sample_pair(:right, "Linked: over, then under"),
+    sample_pair(none, "Not linked: over both times"),
+  ]
+}
+
+// `footnote` says how to make the same puzzle again.
+pub fn puzzle_page(made: Puzzle, footnote: Str) -> Text {
+  heap = picture(made.pile, plain_looks(made.pile.rings))
+  var page = Sheet(question)
+  ask(edit page, made)
   page.show(heap)
-  page.show_figures(
-    [
-      sample_pair(:right, "Linked: over, then under"),
-      sample_pair(none, "Not linked: over both times"),
-    ],
-    0.65,
-  )
+  page.show_figures(legend(), 0.65)
   page.write(footnote, :footnote)
   page.svg(zoom_for(heap))
+}
+
+// The same as a page of a book, or none if the heap is too large for the paper.
+pub fn puzzle_on_paper(made: Puzzle, footnote: Str, number: Int, stock: Paper) -> Html? {
+  heap = picture(made.pile, plain_looks(made.pile.rings))
+  var page = Sheet.on_paper(stock, "Puzzle {number}", question)
+  ask(edit page, made)
+  page.finish_on_paper(stock, heap, thinnest_in_puzzle, (edit rest) => {
+    rest.show_figures(legend(), legend_scale_on_paper)
+    rest.write(footnote, :footnote)
+  })
 }
 
 // Lays a chain out flat, in rows of `per_row` rings that snake back and forth. One more ring makes
@@ -124,27 +155,59 @@ fn near_misses(made: Puzzle, looks: [Look]) -> List<Text> {
   })
 }
 
-// The same heap with the answer highlighted, and below it the freed chains, drawn apart.
-pub fn key_page(made: Puzzle, footnote: Str) -> Text {
-  looks = key_looks(made)
-  answer = look_of(made.answer, looks).letter else panic("every ring has a letter")
-  heap = picture(made.pile, looks)
-  zoom = zoom_for(heap)
-  per_row = (9.0 * zoom).to_int() else panic("the heap has a finite size")
+fn answer_letter(made: Puzzle, looks: [Look]) -> Text {
+  look_of(made.answer, looks).letter else panic("every ring has a letter")
+}
+
+fn explain(edit page: Sheet, made: Puzzle, looks: [Look]) {
+  page.write("No other cut leaves {wording.pieces(made.lengths)}.", :body)
+  for sentence in near_misses(made, looks) { page.write(sentence, :body) }
+}
+
+fn show_freed(edit page: Sheet, made: Puzzle, looks: [Look], per_row: Int, scale: F64) {
   freed = List.filled_by(made.chains.size, turn => Figure {
     picture: freed_chain(made.chains[turn], looks, per_row),
     caption: if made.chains.size > 1 { wording.ordinal(turn + 1) } else { "What's left" },
   })
 
-  var page = Sheet("Cut Ring {answer}")
-  page.write("No other cut leaves {wording.pieces(made.lengths)}.", :body)
-  for sentence in near_misses(made, looks) { page.write(sentence, :body) }
-  page.show(heap)
   if freed.size > 1 {
+    answer = answer_letter(made, looks)
     page.write("With ring {answer} pulled out, the pieces lift off in this order:", :body)
   }
 
-  page.show_figures(freed, chain_scale / zoom)
+  page.show_figures(freed, scale)
+}
+
+// The same heap with the answer highlighted, and below it the freed chains, drawn apart.
+pub fn key_page(made: Puzzle, footnote: Str) -> Text {
+  looks = key_looks(made)
+  heap = picture(made.pile, looks)
+  zoom = zoom_for(heap)
+  per_row = (9.0 * zoom).to_int() else panic("the heap has a finite size")
+
+  var page = Sheet("Cut Ring {answer_letter(made, looks)}")
+  explain(edit page, made, looks)
+  page.show(heap)
+  show_freed(edit page, made, looks, per_row, chain_scale / zoom)
   page.write(footnote, :footnote)
   page.svg(zoom)
+}
+
+// The same as a page of a book, or none if the heap is too large for the paper.
+pub fn key_on_paper(made: Puzzle, footnote: Str, number: Int, stock: Paper) -> Html? {
+  looks = key_looks(made)
+  heap = picture(made.pile, looks)
+  for layout in KeyLayout.all {
+    var page =
+      Sheet.on_paper(stock, "Key to Puzzle {number}", "Cut Ring {answer_letter(made, looks)}")
+    explain(edit page, made, looks)
+    finished = page.finish_on_paper(stock, heap, layout.thinnest_in_heap, (edit rest) => {
+      show_freed(edit rest, made, looks, layout.per_row, layout.chain_scale)
+      rest.write(footnote, :footnote)
+    })
+
+    if finished is not none { return finished }
+  }
+
+  none
 }

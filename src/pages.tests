@@ -242,18 +242,23 @@ test "a chain that's laid out is legible, and only its neighbors touch" {
   expect pile.links().is_one_piece()
 }
 
-fn expect_tidy(page: Page) {
+fn expect_nothing_collides(page: Page) {
   areas = page.groups.map(group => group.area) + page.lines.map(line => line.area)
   for at, area in areas {
     expect page.area.holds(area)
     for earlier in areas[..at] { expect area.gap_to(earlier) > 0.0 }
   }
 
-  // Pictures are far enough apart not to look linked. The heap's ropes open at their full width.
+  // Pictures are far enough apart not to look linked.
   for at, group in page.groups {
     for earlier in page.groups[..at] { expect group.area.gap_to(earlier.area) >= 2.0 * 12.0 }
   }
+}
 
+fn expect_tidy(page: Page) {
+  expect_nothing_collides(page)
+
+  // The heap's ropes open at their full width.
   expect (page.groups[0].scale * page.zoom - 1.0).abs() < 0.01
 }
 
@@ -307,4 +312,86 @@ test "the puzzle says what a chain is, and the key why a cut with the right numb
   })
 
   expect read_page(puzzle_page(made, "")).words().contains("Which ring? {definition}")
+}
+
+fn rope_millimeters(group: Group, page: Page) -> F64 { 12.0 * group.scale * page.zoom }
+
+// Holds a page of a book to the page that the puzzle has alone, and to the paper.
+fn expect_printable(svg: Html, alone: Str, heading: Str, stock: Paper, thinnest: F64) {
+  (page, single) = (read_page(svg.text()), read_page(alone))
+  expect page.words() == "{heading} {single.words()}"
+  expect page.lines.map(line => line.font_size) == [28.0] + single.lines.map(line => line.font_size)
+  expect page.groups[0].rings == single.groups[0].rings
+  expect page.groups[0].glows == single.groups[0].glows
+  expect page.groups.map(group => group.rings.map(ring => (ring.letter, ring.color)))
+    == single.groups.map(group => group.rings.map(ring => (ring.letter, ring.color)))
+  expect_nothing_collides(page)
+  expect page.lines.min_by(line => line.area.low.y)?.text == heading
+
+  paper_size = if stock == :a4 { vec2(210.0, 297.0) } else { vec2(215.9, 279.4) }
+  margins = (paper_size - page.area.high * page.zoom) * 0.5
+  expect 12.0 <= margins.x < 13.0 and 12.0 <= margins.y < 13.0
+  expect (page.zoom - 0.185).abs() < 1e-9
+  expect page.groups.all(group => thinnest <= rope_millimeters(group, page) <= 3.0)
+
+  // The heap has the thickest ropes, or is within 6 mm of both sides or of what's above and below.
+  heap = page.groups[0].area
+  others = page.groups[1..].map(group => group.area) + page.lines.map(line => line.area)
+  above = others.map(area => area.high.y).filter(y => y < heap.low.y).max() else panic("no title")
+  below = others.map(area => area.low.y).filter(y => y > heap.high.y).min() else panic("no foot")
+  spare = vec2(page.area.high.x, below - above) - (heap.high - heap.low)
+  expect rope_millimeters(page.groups[0], page) > 2.99
+    or min(spare.x, spare.y - heap_spacing) * page.zoom < 12.0
+  expect (page.area.high.y - page.lines[page.lines.size - 1].area.high.y) * page.zoom < 3.0
+}
+
+// The least room between lines of text that have a heap between them.
+const heap_spacing = 24.0 + 23.0
+
+// Returns whether the puzzle and its key both fit.
+fn expect_printable_if_it_fits(lengths: [Length], seed: Int, stock: Paper) -> Bool {
+  made = maker.make(lengths, seed)
+  note = "rings {"1 ".repeat(19)}11 --seed {Int.min_value()}"
+  page = puzzle_on_paper(made, note, 100, stock)
+  if page is some(svg) {
+    expect_printable(svg, puzzle_page(made, note), "Puzzle 100", stock, 1.5)
+  }
+
+  key = key_on_paper(made, note, 100, stock) else return false
+  expect_printable(key, key_page(made, note), "Key to Puzzle 100", stock, 1.2)
+  for group in read_page(key.text()).groups[1..] { expect_plain_chain(group.rings) }
+  page is not none
+}
+
+test "on paper, a page keeps all that it has, and its heap uses the room that's left" {
+  set_time_limit(120s)
+  cases: List<List<Length>> = [
+    [1, 1],
+    [2, 6],
+    [3, 3, 3],
+    [12],
+    [2, 18],
+    [30],
+    [10, 10, 10],
+    List.filled(12, 1),
+  ]
+
+  expect expect_printable_if_it_fits(cases[each(0..8)], 1, each(Paper.all))
+}
+
+type Upto6 = Int where 1 <= it <= 6
+
+test "whatever is put on paper is printable" (seed: u16, lengths: [Upto6; 5], stock: Paper) {
+  set_time_limit(120s)
+  _ = expect_printable_if_it_fits(
+    lengths[..2 + seed % 4].map(length => Length(length)),
+    seed,
+    stock,
+  )
+}
+
+test "a heap that needs thinner ropes isn't put on paper" {
+  made = maker.make(List.filled(15, 2), 0)
+  stock = each(Paper.all)
+  expect puzzle_on_paper(made, "", 1, stock) is none and key_on_paper(made, "", 1, stock) is none
 }

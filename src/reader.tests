@@ -19,9 +19,9 @@ pub data Area { low: Point, high: Point }
 // A picture's rings and glows are in its own units, which `scale` turns into the page's.
 pub data Group { rings: List<Drawn>, glows: List<Circle>, scale: F64, area: Area }
 
-pub data Line { text: Text, area: Area }
+pub data Line { text: Text, font_size: F64, area: Area }
 
-// The page opens `zoom` times as large as its units.
+// The page opens `zoom` times as large as its units. On paper, that's in millimeters.
 pub data Page { area: Area, zoom: F64, groups: List<Group>, lines: List<Line> }
 
 // A generous width for a character, as a share of the font's size.
@@ -43,7 +43,10 @@ fn numbers_between(text: Str, before: Str, after: Str) -> List<F64> {
 }
 
 // The first attribute with this name.
-fn attribute(text: Str, name: Str) -> F64 { numbers_between(text, " {name}=\"", `"`)[0] }
+fn attribute(text: Str, name: Str) -> F64 {
+  value = between(text, " {name}=\"", `"`) else panic("an attribute is missing")
+  numbers_in(value.trim_suffix("mm"))[0]
+}
 
 fn read_circles(svg: Str) -> List<Circle> {
   svg.lines().filter(line => line.starts_with("<circle")).map(line => Circle {
@@ -77,6 +80,7 @@ fn read_line(element: Str) -> Line {
   half = F64(text.size) * size * character_width / 2.0
   Line {
     text,
+    font_size: size,
     area: Area { low: base - vec2(half, 0.8 * size), high: base + vec2(half, 0.2 * size) },
   }
 }

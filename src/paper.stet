@@ -1,0 +1,30 @@
+// The papers that a book is printed on, and how large a heap can be there.
+
+// What's inside margins of 12.5 mm, in the page's units. The spare half millimeter is for a browser
+// that rounds the paper's size.
+pub table Paper | width: Int | height: Int {
+  a4            | 1000       | 1470
+  letter        | 1031       | 1375
+}
+
+// One of a page's units, in millimeters. It's the same on both papers, and so is the text's size.
+pub const unit = 0.185
+
+// Widths of rope, in nanometers. A rope is 12 units wide, so it gains `rope_per_step` with each
+// thousandth of scale.
+pub const millimeter = 1_000_000
+const rope_per_step = 12 * 185
+const thickest_rope = 3 * millimeter
+
+pub data Extent { width: Int, height: Int }
+
+// Returns the scale at which a heap fills the room or has the thickest ropes, or none if its ropes
+// would be too thin. It's in thousandths, so that writing it down doesn't round it past a limit.
+pub fn heap_scale(heap: Extent, room: Extent, thinnest_rope: Int) -> Int? {
+  require heap.width > 0, heap.height > 0
+
+  filling =
+    min((room.width * 1000).floor_div(heap.width), (room.height * 1000).floor_div(heap.height))
+  scale = min(filling, thickest_rope / rope_per_step)
+  if scale * rope_per_step >= thinnest_rope { scale } else { none }
+}
