@@ -7,6 +7,7 @@ import ./maker
 import ./pages
 import ./puzzle { Puzzle }
 import ./request
+import ./wording
 
 // Makes a puzzle: which ring in a heap should be cut, to leave chains of these lengths?
 // There can be at most 20 chains, and their lengths can add up to at most 400.
@@ -68,7 +69,7 @@ fn main() -> u8 {
   seed = options.seed else Random.below(random_seeds)
   made = maker.make(lengths, seed) catch refusal { return io.report(1, "rings: {refusal.message}") }
 
-  command = "rings {made.lengths.map(length => "{length}").join(" ")} --seed {seed}"
+  command = wording.command(made.lengths, seed)
   save(made, command, options.out?.path(), options.key?.path()) catch e {
     return match e {
       SameFile(_) => cli.report(cli.invalid("rings", "--key names the puzzle's own file"))

@@ -41,6 +41,20 @@ fn reading_order(rings: [Circle]) -> List<Int> {
   List.filled_by(rings.size, ring => Int(ring)).sorted_by(ring => (spots[ring].x, spots[ring].y))
 }
 
+// Returns each pair of linked rings by the places of their letters in the alphabet, in order.
+pub fn lettered_links(made: Puzzle) -> List<(Int, Int)> {
+  links = made.pile.links()
+  order = reading_order(made.pile.rings)
+  var pairs = List<(Int, Int)>()
+  for a, ring in order {
+    for b in a + 1..order.size {
+      if links.partners_of(ring).has(order[b]) { pairs.push((a, b)) }
+    }
+  }
+
+  pairs
+}
+
 // Letters the rings, and gives each the color that's rarest among the rings that it crosses.
 fn plain_looks(rings: [Circle]) -> List<Look> {
   var looks = List<Look>()

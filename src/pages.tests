@@ -3,8 +3,9 @@ import sha256
 import ./counter
 import ./links { Length, Links }
 import ./maker
-import ./pile { Crossing }
-import ./reader { Drawn, Group, Page, between, read_page, read_rings }
+import ./reader {
+  Drawn, Group, Page, between, painted_crossings, painted_links, read_page, read_rings,
+}
 import ./samples { venn }
 
 type Short = Int where 1 <= it <= 5
@@ -25,26 +26,6 @@ test "a ring's letter and color depend on where it lies, and not on its place in
 test "rings that cross get different colors, and so do the key's chains" {
   expect Set.of(plain_looks(venn()).map(look => look.color)).size == 3
   expect Set.of(key_looks(maker.make([1, 2, 3, 4], 0)).map(look => look.color)).size == 5
-}
-
-// Finds the crossings from the paint alone. Just one rope has to be painted at each.
-fn painted_crossings(drawn: [Drawn]) -> List<Crossing> {
-  circles = drawn.map(ring => ring.circle)
-  Pile { rings: circles }.overlaps().flat_map(((a, b)) => Side.all.map(side => {
-    at = circles[a].crossing_point(circles[b], side)
-    expect drawn[a].covers(at) != drawn[b].covers(at)
-    if drawn[a].covers(at) {
-      Crossing { at, over: a, under: b }
-    } else {
-      Crossing { at, over: b, under: a }
-    }
-  }))
-}
-
-// Each ring of a linked pair is on top at one crossing.
-fn painted_links(drawn: [Drawn]) -> Links {
-  passes = painted_crossings(drawn).map(crossing => (crossing.over, crossing.under))
-  Links(drawn.size, passes.filter(((over, under)) => passes.has((under, over))))
 }
 
 // Measures the paint. The limits allow half a pixel and half a degree for the rounding in the SVG.

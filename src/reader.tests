@@ -1,6 +1,8 @@
 // Reads pages back from SVG, as a renderer would, so that tests can judge what's really drawn.
 import vectors { vec2 }
-import ./circle { Circle, Point }
+import ./circle { Circle, Point, Side }
+import ./links { Links }
+import ./pile { Crossing, Pile }
 
 pub data Drawn {
   circle: Circle,               // the middle of the rope
@@ -224,4 +226,24 @@ fn middle_line(body: Str) -> Circle {
 
   radii.sort()
   Circle { center: total * (1.0 / weight), radius: (radii[0] + radii[radii.size - 1]) / 2.0 }
+}
+
+// Finds the crossings from the paint alone. Just one rope has to be painted at each.
+pub fn painted_crossings(drawn: [Drawn]) -> List<Crossing> {
+  circles = drawn.map(ring => ring.circle)
+  Pile { rings: circles }.overlaps().flat_map(((a, b)) => Side.all.map(side => {
+    at = circles[a].crossing_point(circles[b], side)
+    expect drawn[a].covers(at) != drawn[b].covers(at)
+    if drawn[a].covers(at) {
+      Crossing { at, over: a, under: b }
+    } else {
+      Crossing { at, over: b, under: a }
+    }
+  }))
+}
+
+// Each ring of a linked pair is on top at one crossing.
+pub fn painted_links(drawn: [Drawn]) -> Links {
+  passes = painted_crossings(drawn).map(crossing => (crossing.over, crossing.under))
+  Links(drawn.size, passes.filter(((over, under)) => passes.has((under, over))))
 }

@@ -52,6 +52,11 @@ pub fn near_miss(ring: Str, fault: Fault) -> Text {
   "Cutting {ring} leaves the right numbers of rings, but with {shape}."
 }
 
+// The command that makes a puzzle again.
+pub fn command(lengths: [Length], seed: Int) -> Text {
+  "rings {lengths.map(length => "{length}").join(" ")} --seed {seed}"
+}
+
 // Breaks text between words, into lines of at most `width` characters where it can.
 pub fn wrap(text: Str, width: Int) -> List<Text> {
   var lines = List<Text>()
