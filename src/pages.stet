@@ -169,9 +169,11 @@ fn near_misses(made: Puzzle, looks: [Look]) -> List<Text> {
   })
 }
 
-fn answer_letter(made: Puzzle, looks: [Look]) -> Text {
-  look_of(made.answer, looks).letter else panic("every ring has a letter")
+fn letter_of(ring: Int, looks: [Look]) -> Text {
+  look_of(ring, looks).letter else panic("every ring has a letter")
 }
+
+pub fn answer_letter(made: Puzzle) -> Text { letter_of(made.answer, plain_looks(made.pile.rings)) }
 
 fn explain(edit page: Sheet, made: Puzzle, looks: [Look]) {
   page.write("No other cut leaves {wording.pieces(made.lengths)}.", :body)
@@ -185,7 +187,7 @@ fn show_freed(edit page: Sheet, made: Puzzle, looks: [Look], per_row: Int, scale
   })
 
   if freed.size > 1 {
-    answer = answer_letter(made, looks)
+    answer = letter_of(made.answer, looks)
     page.write("With ring {answer} pulled out, the pieces lift off in this order:", :body)
   }
 
@@ -199,7 +201,7 @@ pub fn key_page(made: Puzzle, footnote: Str) -> Text {
   zoom = zoom_for(heap)
   per_row = (9.0 * zoom).to_int() else panic("the heap has a finite size")
 
-  var page = Sheet("Cut Ring {answer_letter(made, looks)}")
+  var page = Sheet("Cut Ring {letter_of(made.answer, looks)}")
   explain(edit page, made, looks)
   page.show(heap)
   show_freed(edit page, made, looks, per_row, chain_scale / zoom)
@@ -213,7 +215,7 @@ pub fn key_on_paper(made: Puzzle, footnote: Str, number: Int, stock: Paper) -> H
   heap = picture(made.pile, looks)
   for layout in KeyLayout.all {
     var page =
-      Sheet.on_paper(stock, "Key to Puzzle {number}", "Cut Ring {answer_letter(made, looks)}")
+      Sheet.on_paper(stock, "Key to Puzzle {number}", "Cut Ring {letter_of(made.answer, looks)}")
     explain(edit page, made, looks)
     finished = page.finish_on_paper(stock, heap, layout.thinnest_in_heap, (edit rest) => {
       show_freed(edit rest, made, looks, layout.per_row, layout.chain_scale)

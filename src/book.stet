@@ -1,0 +1,68 @@
+// A book's two files, and its list.
+import markup
+import ./choice { Entry }
+import ./pages
+import ./paper { Paper }
+
+pub data Book { seed: Int, entries: List<Entry> }
+
+pub fn Book.list(self) -> Text {
+  var list = "Book seed {@seed}\n"
+  for index, entry in @entries {
+    answer = pages.answer_letter(entry.made)
+    list.add(
+      "{index + 1}. {entry.command()}: cut {answer}, false overlaps {entry.false_overlaps}\n"
+    )
+  }
+
+  list
+}
+
+pub fn Book.puzzles(self, stock: Paper) -> Text {
+  @html("Which Ring to Cut?", stock, (entry, number) => {
+    pages.puzzle_on_paper(entry.made, entry.command(), number, stock)
+  })
+}
+
+pub fn Book.keys(self, stock: Paper) -> Text {
+  @html("Keys to Which Ring to Cut?", stock, (entry, number) => {
+    pages.key_on_paper(entry.made, entry.command(), number, stock)
+  })
+}
+
+// The margins are the sections' own, since a browser prints its date and address in those of
+// `@page`. A section stops short of the sheet's bottom and right edges, so that rounding can't
+// spill it over.
+fn Book.html(self, title: Str, stock: Paper, draw: fn(Entry, Int) -> Html?) -> Text {
+  size: Html = match stock {
+    :a4 => `<style>@page { size: A4 portrait; margin: 0 }</style>`
+    :letter => `<style>@page { size: letter portrait; margin: 0 }</style>`
+  }
+
+  var sections = List<Html>()
+  for index, entry in @entries {
+    page = draw(entry, index + 1) else panic("a chosen puzzle fits on both papers")
+    sections.push("<section>\n{page}\n</section>\n")
+  }
+
+  document: Html = """
+    <!doctype html>
+    <html lang="en">
+    <head>
+    <meta charset="utf-8">
+    <title>{title}</title>
+    {size}
+    <style>
+    body \{ margin: 0 }
+    section \{ padding-top: 12.5mm; break-inside: avoid }
+    section + section \{ break-before: page }
+    svg \{ display: block; margin: 0 auto }
+    </style>
+    </head>
+    <body>
+    {sections}</body>
+    </html>
+
+    """
+  document.into_text()
+}
