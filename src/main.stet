@@ -1,25 +1,41 @@
 import cli
 import file_details
 import io
+import system
 import unix { FileInfo }
+import ./book { Book }
+import ./book_plan
+import ./choice
 import ./links { Length }
 import ./maker
 import ./pages
-import ./puzzle { Puzzle }
+import ./paper { Paper }
 import ./request
 import ./wording
 
 // Makes a puzzle: which ring in a heap should be cut, to leave chains of these lengths?
 // There can be at most 20 chains, and their lengths can add up to at most 400.
+// With --book PLAN --out FILE, it makes a book of up to 100 puzzles as HTML, and prints their list.
+// There, a puzzle's lengths can add up to at most 30. A plan is a text file like this:
+//   # Draw four puzzles with three chains of 3, and then take one by its command.
+//   4: 3 3 3
+//   rings 2 3 5 --seed 7
 data Options {
   lengths: List<Text>,  // how many rings each freed chain has (default: 3 3 3)
   seed: Int?,           // the same seed gives the same puzzle (default: a random one)
-  out: cli.File?,       // save the puzzle as SVG, instead of printing it
-  key: cli.File?,       // save the answer key as SVG
+  out: cli.File?,       // save the puzzle as SVG, instead of printing it, or the book as HTML
+  key: cli.File?,       // save the answer key as SVG, or the book's keys as HTML
+  book: cli.File?,      // make the book that this plan describes
+  paper: Paper?,        // the book's paper (default: a4)
 }
 
 Options is cli.Cli {
-  lengths as "LENGTH", seed as "-s --seed N", out as "-o --out FILE", key as "-k --key FILE"
+  lengths as "LENGTH",
+  seed as "-s --seed N",
+  out as "-o --out FILE",
+  key as "-k --key FILE",
+  book as "--book PLAN",
+  paper as "--paper"
 }
 
 const usual_lengths: List<Length> = [3, 3, 3]
@@ -30,7 +46,7 @@ const random_seeds = 1_000_000
 type SameFile {}
 type OnlyTrying {}
 
-fn save(made: Puzzle, footnote: Str, out: Path?, key: Path?) {
+fn save(out: Path?, key: Path?, puzzle_text: fn() -> Text, key_text: fn() -> Text) {
   // The answer mustn't take the puzzle's place. A printed puzzle may be going to a file too.
   printed: Path = "/dev/stdout"
   if key is some(path) {
@@ -38,7 +54,7 @@ fn save(made: Puzzle, footnote: Str, out: Path?, key: Path?) {
     check_can_save(path)
   }
 
-  io.save_or_print(out, add => add(pages.puzzle_page(made, footnote)))
+  io.save_or_print(out, add => add(puzzle_text()))
   key_path = key else return
 
   // Two names for a new file only show themselves now that it exists.
@@ -47,7 +63,7 @@ fn save(made: Puzzle, footnote: Str, out: Path?, key: Path?) {
     fail SameFile {}
   }
 
-  io.save_or_print(key, add => add(pages.key_page(made, footnote)))
+  io.save_or_print(key, add => add(key_text()))
 }
 
 // Begins a save and drops it, so it fails as a real one would but changes nothing.
@@ -59,23 +75,87 @@ fn check_can_save(path: Path) {
   io.save_or_print(path, _ => fail OnlyTrying {}) catch OnlyTrying(_) {}
 }
 
-fn main() -> u8 {
-  options = cli.read<Options>("rings") catch e { return cli.report(e) }
-  wanted = request.read_lengths(options.lengths) catch problem {
-    return cli.report(cli.invalid("rings", problem.message))
-  }
+fn refuse(message: LogLine) -> u8 { cli.report(cli.invalid("rings", message)) }
 
+fn make_one(words: [Text], seed: Int, out: Path?, key: Path?) -> u8 {
+  wanted = request.read_lengths(words) catch problem { return refuse(problem.message) }
   lengths = if wanted.is_empty() { usual_lengths } else { wanted }
-  seed = options.seed else Random.below(random_seeds)
   made = maker.make(lengths, seed) catch refusal { return io.report(1, "rings: {refusal.message}") }
 
   command = wording.command(made.lengths, seed)
-  save(made, command, options.out?.path(), options.key?.path()) catch e {
+  save(
+    out,
+    key,
+    () => pages.puzzle_page(made, command),
+    () => pages.key_page(made, command),
+  ) catch e {
     return match e {
-      SameFile(_) => cli.report(cli.invalid("rings", "--key names the puzzle's own file"))
+      SameFile(_) => refuse("--key names the puzzle's own file")
       io.Error(reason) => io.report(3, "rings: {reason}")
     }
   }
 
   0
+}
+
+// Says which two of a book's places are the same, if any are. They're compared before the plan is
+// read, since reading from the list's own pipe would never end.
+fn clash(plan: Path, out: Path, key: Path?) -> LogLine? {
+  var places: List<(Str, Path)> = [("--book", plan), ("--out", out)]
+  if key is some(path) { places.push(("--key", path)) }
+  places.push(("the printed list", "/dev/stdout"))
+  for at, (name, path) in places {
+    for (earlier_name, earlier) in places[..at] {
+      if io.is_same_file(earlier, path) {
+        return "{system.unquoted_line("{earlier_name} and {name}")} lead to the same place"
+      }
+    }
+  }
+
+  none
+}
+
+fn make_book(plan: Path, seed: Int, stock: Paper, out: Path, key: Path?) -> u8 {
+  // A plan that can't be looked at would otherwise pass for a file that can't be saved.
+  _ = io.stat(plan) catch e { return io.report(2, "rings: {e}") }
+  same = clash(plan, out, key) catch e { return io.report(3, "rings: {e}") }
+  if same is some(message) { return refuse(message) }
+
+  lines = book_plan.read(io.read(plan).utf8_lossy()) catch e {
+    return match e {
+      book_plan.BadPlan(bad) => io.report(2, "rings: {bad.message()}")
+      io.Error(reason) => io.report(2, "rings: {reason}")
+    }
+  }
+
+  entries = choice.choose(lines, seed) catch stuck {
+    return io.report(1, "rings: {system.unquoted_line(stuck.message())}")
+  }
+
+  made = Book { seed, entries }
+  {
+    save(out, key, () => made.puzzles(stock), () => made.keys(stock))
+    io.write_stdout(made.list())
+  } catch e {
+    return match e {
+      SameFile(_) => refuse("--out and --key lead to the same place")
+      io.Error(reason) => io.report(3, "rings: {reason}")
+    }
+  }
+
+  0
+}
+
+fn main() -> u8 {
+  options = cli.read<Options>("rings") catch e { return cli.report(e) }
+  seed = options.seed else Random.below(random_seeds)
+  (out, key) = (options.out?.path(), options.key?.path())
+  plan = options.book?.path() else {
+    if options.paper is not none { return refuse("--paper needs --book") }
+    return make_one(options.lengths, seed, out, key)
+  }
+
+  if not options.lengths.is_empty() { return refuse("with --book, the lengths go in the plan") }
+  book_path = out else return refuse("--book needs --out")
+  make_book(plan, seed, options.paper else :a4, book_path, key)
 }

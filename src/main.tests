@@ -201,3 +201,168 @@ test "a disk that fills up leaves each file whole, but may leave the new puzzle 
     expect everything() == expected
   })
 }
+
+const book_command = "--book plan.txt --out book.html --key keys.html"
+
+fn sheets_in(name: Str) -> Int { (read_file(name) else "").count("<svg") }
+
+test "a book is saved, and its list printed" with scenarios {
+  set_time_limit(120s)
+  cases: List<(Text, Int, List<Text>)> = [
+    (
+      "# Warm up\n2: 3 2\n\n3: 3 3 3\n1: 4 4 4\n",
+      1,
+      [
+        "1. rings 2 3 --seed 1: cut B, false overlaps 4",
+        "2. rings 2 3 --seed 2: cut E, false overlaps 4",
+        "3. rings 3 3 3 --seed 2: cut G, false overlaps 9",
+        "4. rings 3 3 3 --seed 3: cut C, false overlaps 9",
+        "5. rings 3 3 3 --seed 1: cut G, false overlaps 10",
+        "6. rings 4 4 4 --seed 1: cut H, false overlaps 13",
+      ],
+    ),
+    (
+      "6: 2 2 2\n",
+      2,
+      [
+        "1. rings 2 2 2 --seed 2: cut E, false overlaps 6",
+        "2. rings 2 2 2 --seed 4: cut C, false overlaps 6",
+        "3. rings 2 2 2 --seed 5: cut D, false overlaps 6",
+        "4. rings 2 2 2 --seed 3: cut D, false overlaps 7",
+        "5. rings 2 2 2 --seed 6: cut E, false overlaps 7",
+        "6. rings 2 2 2 --seed 8: cut G, false overlaps 7",
+      ],
+    ),
+    (
+      "3: 2 2 2\r\n  2:  3 2\r\n2: 2 3\r\nrings 2 2 2 --seed 7\r\n",
+      2,
+      [
+        "1. rings 2 2 2 --seed 2: cut E, false overlaps 6",
+        "2. rings 2 2 2 --seed 4: cut C, false overlaps 6",
+        "3. rings 2 2 2 --seed 5: cut D, false overlaps 6",
+        "4. rings 2 3 --seed 2: cut E, false overlaps 4",
+        "5. rings 2 3 --seed 3: cut B, false overlaps 5",
+        "6. rings 2 3 --seed 4: cut B, false overlaps 3",
+        "7. rings 2 3 --seed 5: cut A, false overlaps 4",
+        "8. rings 2 2 2 --seed 7: cut D, false overlaps 6",
+      ],
+    ),
+    (
+      "3: 1 1\n",
+      0,
+      [
+        "1. rings 1 1 --seed 0: cut B, false overlaps 1",
+        "2. rings 1 1 --seed 1: cut A, false overlaps 1",
+        "3. rings 1 1 --seed 6: cut C, false overlaps 1",
+      ],
+    ),
+  ]
+
+  (plan, seed, lines) = cases[each(0..4)]
+  with_tool(() => {
+    write_file("plan.txt", plan)
+    listed = CommandResult { stdout: "Book seed {seed}\n{lines.join("\n")}\n" }
+    expect run_command("{book_command} --seed {seed}") == listed
+    expect sheets_in("book.html") == lines.size and sheets_in("keys.html") == lines.size
+
+    // Neither the paper nor the key changes the list.
+    expect run_command("--book plan.txt --seed {seed} --out other.html --paper letter") == listed
+  })
+}
+
+test "the two files are the plan's puzzles and keys, on the paper that's asked for" with scenarios {
+  (option, stock) = each(("", Paper.a4), ("--paper a4", Paper.a4), ("--paper letter", Paper.letter))
+  with_tool(() => {
+    write_file("plan.txt", concat(["# Caf", [0xe9], ", in an old encoding\n2: 2 3"]))
+    expect run_command("{book_command} -s 5 {option}").exit_code == 0
+    made = Book { seed: 5, entries: choice.choose(book_plan.read("2: 2 3"), 5) }
+    expect read_file("book.html") == made.puzzles(stock)
+      and read_file("keys.html") == made.keys(stock)
+  })
+}
+
+test "without a seed, a book gets a random one, which makes it again" with scenarios {
+  with_tool(() => {
+    write_file("plan.txt", "2: 2 2")
+    first = run_command(book_command)
+    seed = between(first.stdout, "Book seed ", "\n") else panic("no seed")
+    expect run_command(book_command) != first
+    expect run_command("{book_command} --seed {seed}") == first
+  })
+}
+
+test "a book that's refused prints no list and changes no file" with scenarios {
+  set_time_limit(120s)
+
+  // The plan, the arguments, the exit code and part of the message.
+  cases: List<(Text, Text, Int, Text)> = [
+    ("1: 3 3\n4: 1 1\n", book_command, 1, "line 2: passed over 50 seeds"),
+    (
+      "rings 2 2 2 --seed 3\n# The same links and letters\nrings 2 2 2 --seed 7\n",
+      book_command,
+      1,
+      "line 3: that seed gives a repeat",
+    ),
+    (
+      "4: 1 1\n\n1: 15 16\n",
+      book_command,
+      2,
+      "line 3: in a book, a puzzle's lengths can add up to at most 30",
+    ),
+    ("1: {"1 ".repeat(21)}", book_command, 2, "line 1: there can be at most 20 chains"),
+    ("60: 3 3\n41: 3 4", book_command, 2, "line 2: a book can have at most 100 puzzles"),
+    ("# Nothing\n", book_command, 2, "1 to 100"),
+    ("1: 3 3\n3 3", book_command, 2, "line 2: expected"),
+    ("1: 3 3", "--book missing.txt -o book.html", 2, "missing.txt"),
+    ("1: 3 3", "--book folder -o book.html", 2, "folder"),
+    ("1: 3 3", "{book_command} 3 3", 2, "lengths"),
+    ("1: 3 3", "--book plan.txt --key keys.html", 2, "--out"),
+    ("1: 3 3", "{book_command} --paper a5", 2, "--paper"),
+    ("1: 3 3", "3 3 -o book.html --paper a4", 2, "--paper needs --book"),
+    ("1: 3 3", "--book plan.txt -o ./plan.txt", 2, "--book and --out lead to the same place"),
+    ("1: 3 3", "--book plan.txt -o book.html -k plan.txt", 2, "--book and --key"),
+    ("2: 3 3\n", "--book plan.txt -o book.html -k nodir/keys.html", 3, "nodir"),
+    ("2: 3 3\n", "--book plan.txt -o nodir/book.html -k keys.html", 3, "nodir"),
+  ]
+
+  (plan, arguments, exit_code, message) = cases[each(0..cases.size)]
+  with_tool(() => {
+    write_file("plan.txt", plan)
+    for name in ["book.html", "keys.html", "folder/old.txt"] { write_file(name, "old") }
+    before = everything()
+    ran = run_command("{arguments} --seed 0")
+    expect ran.exit_code == exit_code and ran.stdout == "" and ran.stderr.contains(message)
+    expect everything() == before
+  })
+}
+
+test "wherever a book's files go, both are saved and listed, or nothing changes" with scenarios {
+  set_time_limit(120s)
+  (out, key) = (each(Place.all), each(Place.all))
+  with_tool(() => {
+    make_places()
+    write_file("plan.txt", "1: 1 1")
+    var expected = everything()
+    ran = run_command("--book plan.txt --seed 1 --out {out.typed} --key {key.typed}")
+
+    if key.leads_to is not none and key.leads_to == out.leads_to {
+      expect ran is CommandResult { exit_code: 2, stdout: "", .. }
+    } else if not key.is_writable or not out.is_writable {
+      expect ran is CommandResult { exit_code: 3, stdout: "", .. }
+    } else {
+      made = Book { seed: 1, entries: choice.choose(book_plan.read("1: 1 1"), 1) }
+      expect ran == CommandResult { stdout: made.list() }
+      if out.leads_to is some(file) { expected[file] = made.puzzles(:a4) }
+      if key.leads_to is some(file) { expected[file] = made.keys(:a4) }
+    }
+
+    expect everything() == expected
+  })
+}
+
+test "--help shows a plan that works" with scenarios {
+  with_tool(() => {
+    shown = between(run_command("--help").stdout, "like this:\n", "  LENGTH") else panic("no plan")
+    expect book_plan.read(shown).map(line => line.source) == [:drawn(4), :named(7)]
+  })
+}
