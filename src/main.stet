@@ -16,17 +16,17 @@ import ./wording
 // Makes a puzzle: which ring in a heap should be cut, to leave chains of these lengths?
 // There can be at most 20 chains, and their lengths can add up to at most 400.
 // With --book PLAN --out FILE, it makes a book of up to 100 puzzles as HTML, and prints their list.
-// There, a puzzle's lengths can add up to at most 30. A plan is a text file like this:
-//   # Draw four puzzles with three chains of 3, and then take one by its command.
-//   4: 3 3 3
-//   rings 2 3 5 --seed 7
+// There, a puzzle's lengths can add up to at most 30. A plan is a text file. To draw four puzzles,
+// and then add one by its command, write it like this:
+// 4: 3 3 3
+// rings 2 3 5 --seed 7
 data Options {
   lengths: List<Text>,  // how many rings each freed chain has (default: 3 3 3)
   seed: Int?,           // the same seed gives the same puzzle (default: a random one)
   out: cli.File?,       // save the puzzle as SVG, instead of printing it, or the book as HTML
   key: cli.File?,       // save the answer key as SVG, or the book's keys as HTML
   book: cli.File?,      // make the book that this plan describes
-  paper: Paper?,        // the book's paper (default: a4)
+  paper: Paper?,        // what the book is printed on, A4 by default
 }
 
 Options is cli.Cli {
