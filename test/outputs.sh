@@ -90,5 +90,37 @@ for name in /dev/stdout /dev/fd/3; do
   send "$route" "$name" > b 3>&1 && cmp -s b key.svg || complain "the key is missing or wrong"
 done
 
+# A book's list is printed, so its plan, its puzzles and its keys all have to be somewhere else.
+route=book
+echo '2: 1 1' > plan
+ln plan same_plan
+"$PROGRAM" --book plan --seed 1 --out book.html --key keys.html > list || complain "exit code $?"
+
+for name in '--out a' '--out link_to_a' '--out /dev/stdout' '--out b --key a' \
+    '--out b --key /dev/fd/1' '--out same_plan' '--out b --key same_plan' '--out b --key link_to_b'; do
+  rm -f a b
+  "$PROGRAM" --book plan $name > a 2> errors
+  [ $? -eq 2 ] && [ ! -s a ] && [ ! -e b ] || complain "it wasn't refused cleanly"
+done
+
+name="b, with the list added to the plan"
+"$PROGRAM" --book plan --out b >> plan 2> errors
+[ $? -eq 2 ] && [ ! -e b ] && [ "$(cat plan)" = '2: 1 1' ] || complain "it wasn't refused cleanly"
+
+name="b, with the plan read from the list's pipe"
+{ timeout 20 "$PROGRAM" --book /dev/stdout --out b 2> errors; echo $? > code; } | cat > a
+[ "$(cat code)" -eq 2 ] || complain "exit code $(cat code)"
+
+name="key_pipe, with every place a pipe"
+timeout 20 cat puzzle_pipe key_pipe > both &
+cat plan | timeout 20 "$PROGRAM" --book /dev/stdin --seed 1 --out puzzle_pipe --key key_pipe \
+  | cmp -s - list || complain "the list is missing or wrong"
+wait
+cat book.html keys.html | cmp -s - both || complain "a file is missing or wrong"
+
+name="a, with no room for the list"
+"$PROGRAM" --book plan --seed 1 --out b --key a > /dev/full 2> errors
+[ $? -eq 3 ] && cmp -s b book.html && cmp -s a keys.html || complain "the loss wasn't reported"
+
 [ -L link_to_a ] && [ -L link_to_b ] || complain "a link was replaced"
 [ "$failures" -eq 0 ]
