@@ -53,6 +53,8 @@ pub fn BadPlan.message(self) -> LogLine {
 }
 
 pub fn read(text: Str) -> List<Line> {
+  claim if succeeds { 1 <= result.sum(line => line.puzzle_count()) <= 100 }
+
   var lines = List<Line>(), room = max_puzzles
   for index, written in text.lines() {
     if written.is_blank() or written.trim().starts_with("#") { continue }

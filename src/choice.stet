@@ -9,14 +9,17 @@ import ./wording
 
 const max_passed_over = 50
 
-// A puzzle that fits on both papers, and so does its key. `line` is the plan's that asked for it.
+// A puzzle for a book. `line` is the number of the plan's line that asked for it.
 pub type Entry {
   pub readonly made: Puzzle,
   pub readonly seed: Int,
   pub readonly false_overlaps: Int,
   line: Int,
-  links: List<(Int, Int)>,  // by their letters
+  links: Set<(Int, Int)>,  // by their letters
 }
+  claim @made.lengths.size >= 1 and @made.lengths.size <= 20 and @made.lengths.sum() <= 30
+  claim maker.make(@made.lengths, @seed) returns alone and identical(alone, @made)
+  claim @links == pages.lettered_links(@made)
 
 pub fn Entry.command(self) -> Text { wording.command(@made.lengths, @seed) }
 
@@ -50,30 +53,58 @@ pub fn Stuck.message(self) -> Text {
 }
 
 // Every page is tried, so that neither the paper nor `--key` changes which puzzles a book has.
-fn fits_on_paper(made: Puzzle, command: Str) -> Bool {
+fn fits_on_paper(entry: Entry) -> Bool {
   Paper.all.all(stock => {
-    pages.puzzle_on_paper(made, command, 1, stock) is not none
-      and pages.key_on_paper(made, command, 1, stock) is not none
+    pages.puzzle_on_paper(entry.made, entry.command(), 1, stock) is not none
+      and pages.key_on_paper(entry.made, entry.command(), 1, stock) is not none
   })
 }
 
+// Whether two puzzles have the same lengths, and the same links between the same letters.
+spec fn is_repeat(a: Entry, b: Entry) -> Bool {
+  a.made.lengths == b.made.lengths
+    and every pair: (Int, Int) { a.links.has(pair) == b.links.has(pair) }
+}
+
+spec fn has_no_repeat(entries: [Entry]) -> Bool {
+  every at, entry in entries {
+    every earlier in 0..at { not is_repeat(entries[earlier], entry) }
+  }
+}
+
+fn Entry.repeats(self, earlier: Entry) -> Bool {
+  claim result == is_repeat(earlier, self)
+
+  @made.lengths == earlier.made.lengths
+    and @links.has_all(earlier.links)
+    and earlier.links.has_all(@links)
+}
+
 type Chosen { entries: List<Entry> = [] }
+  claim has_no_repeat(@entries)
 
 fn Chosen.add(edit self, line: Line, seed: Int) {
+  claim @entries.size == (old @entries).size + if succeeds { 1 } else { 0 }
+
   made = maker.make(line.lengths, seed) catch refusal { fail Pass.no_puzzle(refusal) }
-  links = pages.lettered_links(made)
-  if @entries.any(other => other.made.lengths == made.lengths and other.links == links) {
-    fail Pass.repeat
+  entry = Entry {
+    made,
+    seed,
+    false_overlaps: puzzle.decoy_count(made.pile),
+    line: line.number,
+    links: pages.lettered_links(made),
   }
 
-  if not fits_on_paper(made, wording.command(made.lengths, seed)) { fail Pass.too_large }
-  false_overlaps = puzzle.decoy_count(made.pile)
-  @entries.push(Entry { made, seed, false_overlaps, line: line.number, links })
+  if @entries.any(earlier => entry.repeats(earlier)) { fail Pass.repeat }
+  if not fits_on_paper(entry) { fail Pass.too_large }
+  @entries.push(entry)
 }
 
 // Adds the first puzzle that will do, from the seed `next` on, and leaves `next` just after it.
 // `next` is none once the last seed has been tried.
 fn Chosen.draw(edit self, line: Line, edit next: Int?) {
+  claim if succeeds { @entries.size == (old @entries).size + 1 }
+
   var passes = List<Pass>()
   while passes.size < max_passed_over {
     seed = next else fail Stuck { line: line.number, cause: :out_of_seeds }
@@ -90,14 +121,27 @@ fn Chosen.draw(edit self, line: Line, edit next: Int?) {
 }
 
 pub fn choose(plan: [Line], book_seed: Int) -> List<Entry> {
+  claim if succeeds { has_no_repeat(result) }
+
+  claim if succeeds { result.size == plan.sum(line => line.puzzle_count()) }
+  claim if succeeds {
+    result.map(entry => (entry.line, entry.false_overlaps, entry.seed)).is_sorted()
+  }
+
   var chosen = Chosen {}
-  for line in plan {
+  for at, line in plan {
+    invariant chosen.entries.size == plan[..at].count(done => done.source is :named(_))
+
     :named(seed) = line.source else continue
     chosen.add(line, seed) catch pass { fail Stuck { line: line.number, cause: :named(pass) } }
   }
 
   var next_seeds = Map<List<Length>, Int?>()
-  for line in plan {
+  for at, line in plan {
+    invariant chosen.entries.size
+      == plan[..at].sum(done => done.puzzle_count())
+        + plan[at..].count(rest => rest.source is :named(_))
+
     :drawn(count) = line.source else continue
     edit next = next_seeds.get_or_insert(line.lengths, book_seed)
     for _ in 0..count { chosen.draw(line, edit next) }

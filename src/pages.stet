@@ -41,14 +41,32 @@ fn reading_order(rings: [Circle]) -> List<Int> {
   List.filled_by(rings.size, ring => Int(ring)).sorted_by(ring => (spots[ring].x, spots[ring].y))
 }
 
-// Returns each pair of linked rings by the places of their letters in the alphabet, in order.
-pub fn lettered_links(made: Puzzle) -> List<(Int, Int)> {
+// Returns each pair of linked rings by the places of their letters in the alphabet.
+pub fn lettered_links(made: Puzzle) -> Set<(Int, Int)> {
+  spec lettered = reading_order(made.pile.rings)
+  claim every a: Int, b: Int {
+    result.has((a, b))
+      == (0 <= a < b < lettered.size and made.pile.links().are_linked(lettered[a], lettered[b]))
+  }
+
   links = made.pile.links()
   order = reading_order(made.pile.rings)
-  var pairs = List<(Int, Int)>()
+  var pairs = Set<(Int, Int)>()
   for a, ring in order {
+    invariant every x: Int, y: Int {
+      pairs.has((x, y))
+        == (0 <= x < y < order.size and links.are_linked(order[x], order[y]) and x < a)
+    }
+
     for b in a + 1..order.size {
-      if links.partners_of(ring).has(order[b]) { pairs.push((a, b)) }
+      invariant every x: Int, y: Int {
+        pairs.has((x, y))
+          == (0 <= x < y < order.size
+            and links.are_linked(order[x], order[y])
+            and (x < a or (x == a and y < b)))
+      }
+
+      if links.partners_of(ring).has(order[b]) { pairs.add((a, b)) }
     }
   }
 
