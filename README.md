@@ -4,7 +4,8 @@
 only lie on each other. The reader has to find the one ring whose cut leaves chains of the lengths
 that you choose. The puzzle and its key are SVG pages. The key highlights the ring, and draws the
 freed chains apart, in the order that they lift off. It also names any other cut that leaves the
-right numbers of rings, and says whether a fork or a loop spoils it.
+right numbers of rings, and says whether a fork or a loop spoils it. It can also make a
+whole book of them, ready to print.
 
 ## Running it
 
@@ -27,10 +28,57 @@ allowed, it prints no page and changes no file. A failure that only shows partwa
 disk, can leave the new puzzle saved or printed beside the old key, or with none. Each saved file is
 then wholly old or wholly new, but standard output, a pipe or a device may have had part of a page.
 
+## Making a book
+
+    tmp/rings --book plan.txt --out tmp/book.html --key tmp/keys.html --seed 1 --paper letter
+
+The plan is a text file of 1 to 100 puzzles. Each has lengths that add up to at most 30.
+
+    # Draw two puzzles with chains of 2 and 3, and then four with three chains of 3.
+    2: 2 3
+    4: 3 3 3
+
+    # Add a puzzle by the command at its foot.
+    rings 2 3 5 --seed 7
+
+Named puzzles are settled first. Then each drawing line tries the book's seed (random if it isn't
+given), the next number, and so on, or goes on from an earlier line with the same lengths. It passes
+over a seed that gives no puzzle, a repeat (the same lengths, and the same links between the same
+letters), or a heap too large for A4 or letter paper. The book follows the plan, and a line's puzzles
+go by false overlaps, fewest first, and then by seed. Once the files are saved, it prints their list:
+
+    Book seed 1
+    1. rings 2 3 --seed 1: cut B, false overlaps 4
+    2. rings 2 3 --seed 2: cut E, false overlaps 4
+    ...
+
+Print the files from a browser, at 100% and with its default margins. Each puzzle or key takes one
+sheet, A4 unless you ask for letter, and stays 12 mm from the edges. Ropes are 1.5 to 3 mm wide in a
+puzzle's heap, and at least 1.2 mm in a key's. A heap that needs thinner ones is too large. Many
+chains take more room than long ones. Going by 40 seeds each:
+
+| Seeds that fit | Lengths |
+|-|-|
+| nearly all | four chains of 6, five of 5, six of 3, seven of 2, or 12 loose rings |
+| most | 30 rings in one to four chains, eight chains of 2, or 15 loose rings |
+| a sixth to a half | five chains of 6, six of 4, seven of 3, ten of 2, or 17 loose rings |
+| few or none | six chains of 5, eight of 3, or 20 loose rings |
+
+A hundred puzzles of `3 3 3` take 7 s, of `10 10 10` 30 s, and of `6 6 6 6 6` 70 s. Tiny puzzles run
+out: `1 1` has only three.
+
+It exits with 1 if a named puzzle would be passed over, or a line passes over 50 seeds in a row or
+runs out of them. It exits with 2 for a bad plan or command line, as when any two of the plan, the
+files and the list lead to one place, and with 3 if it can't write a file or the list. A line that's
+at fault is named. A refused run prints no list and changes no file, and a failure partway can leave
+what it does for one puzzle.
+
 ## How it works
 It plans the links (src/plan.stet), places the circles (layout), shakes them into a close heap
 (decoys), and chooses the overs and unders (maker). None of that is trusted: src/puzzle.stet judges
-the finished heap, and only a heap that it accepts can be put on a page.
+the finished heap, and only a heap that it accepts can be put on a page. For a book,
+src/book_plan.stet reads the plan, choice picks the puzzles, paper sizes each heap, and book writes
+the files and the list.
 
 ## How sure it is
 **Checked on every run.** The search isn't proved, so each heap is checked before it's drawn. It's
@@ -55,6 +103,15 @@ proved that the checks skip no ring, pair, crossing or cut, and so that these ho
   when there's a fork and no loop. Putting that on the page is only tested.
 - A list of lengths is accepted just when they're positive whole numbers within both limits, and no
   search starts beyond those limits.
+- A plan that's accepted has 1 to 100 puzzles, each of at most 20 chains and 30 freed rings. That a
+  good plan is accepted, and read rightly, is only tested.
+- No two puzzles that are chosen for a book have the same lengths and the same links between the
+  same letters, and each is the one that the search gives for its lengths and seed alone. As many
+  are chosen as the plan asks for. Which seeds they have, and that the pages and the list show them,
+  is only tested.
+- Given a heap's size, the room for it and the thinnest rope allowed, its scale is the largest that
+  fits with ropes of at most 3 mm, and it's refused just when no scale would do. Measuring the heap
+  and the room, and passing the right limit, are only tested.
 
 **Where the proofs stop.**
 - They take the measures in src/circle.stet on trust: whether two circles cross, where, at what
@@ -77,10 +134,18 @@ proved that the checks skip no ring, pair, crossing or cut, and so that these ho
   cuts, in the same order, as a slow model finds by counting rings in the puzzle's picture.
 - That a seed keeps its heap, letters and answer, for five seeds.
 - That pictures and text stay on the page and clear of each other, for heaps of up to 93 rings. The
-  tests read the SVG themselves and estimate the width of text, so no real renderer is tried.
+  tests read the SVG themselves and estimate the width of text, with no real renderer.
+- Which puzzles a book has, and their order. A slow model that reads the pictures chooses the same
+  for 41 plans of small puzzles. Each page, key and line of a book is compared with what its command
+  gives alone, and the puzzles' file is searched for answers.
+- That a book's pages keep all that the single ones have, with nothing cut off or overprinted, and
+  ropes of the right width. test/print.py also prints a book from Chromium on both papers, and
+  measures its sheets, ropes and margins, though not where a line of text ends. No other browser
+  has been tried.
 - That the search finds a puzzle, for up to 16 chains and two requests of 20, and a layout for up
   to 20.
 - That with three chains of three, the answer is seldom the busiest, largest or most central ring.
 - The options, exit codes and files. A simulated disk tries missing folders, denied writes and
   running out of room, and is compared before and after. test/outputs.sh tries links, pipes and
   redirections, and test/large.sh runs the built program on 301 rings and at both limits.
+  test/large_book.sh makes a book of 100 large puzzles.
