@@ -1,7 +1,9 @@
 # Notes
 
 ## Open questions
-None.
+- Should an A5 book with a heap that's too large for A5 be refused, as it is now? Such a heap can't
+  be swapped for another (rule 12), and its ropes can't be thinner (rule 13). The ticket lets text
+  shrink, but says nothing of ropes. Allowing thinner ones on A5 would let more books through.
 
 ## Rules that must always hold
 1. Exactly one ring can be cut to leave the chains that I asked for, and the key names that ring.
@@ -22,12 +24,14 @@ None.
 10. No book has a repeat: two puzzles with the same lengths, and the same links between the same
     letters.
 11. Each puzzle in a book has the heap, letters and answer that the command at its foot gives alone.
-12. Key N and line N of the list belong to puzzle N. A plan and seed give the same list on either
-    paper, with or without `--key`.
+12. Key N and line N of the list belong to puzzle N. Whenever a plan and seed give a book, it has
+    the same puzzles in the same order, and the same list, on every paper, with or without `--key`.
 13. I can read every crossing on paper. Each page takes one sheet, and nothing is cut off,
     overprinted or within 12 mm of an edge. Ropes are 1.5 to 3 mm wide in a puzzle's heap, and at
     least 1.2 mm in a key's.
 14. A book's file of puzzles holds no answers, even hidden.
+15. An A5 page has all that it has on A4. Its body text is at least 9 pt, and its captions and foot
+    at least 6 pt. Headings and body text are the same size throughout a book.
 
 ## Other rules
 - The cut ring is thrown away, so three chains of 3 come from a heap of 10 rings.
@@ -60,7 +64,11 @@ None.
 - A line fails at the 50th seed in a row that it passes over. The count starts again with each line,
   and with each puzzle that it takes. The seeds run out after 9223372036854775807.
 - A named puzzle doesn't move the seed that a drawing line starts from.
-- A heap is too large if its puzzle or its key doesn't fit, on either paper, even without `--key`.
+- A heap is too large to be chosen if its puzzle or its key doesn't fit, on A4 or on letter, even
+  without `--key`. A5 has no say in that.
+- An A5 book is refused, with exit code 1, if a page that it would save doesn't fit. So a key only
+  counts with `--key`. That's checked once all the puzzles are chosen, and the message names the
+  first such page, its command and its line of the plan.
 - A rope's width is measured between the middles of its two outlines. A key's ropes are at most 3 mm
   too. The freed chains' are at least 1.2 mm, and the legend's at least 1.5 mm.
 - A book's pages have no background tint.
