@@ -1,5 +1,7 @@
 // These tests run the real main on a simulated machine.
+import codec
 import file_details
+import sha256
 import server/scenarios { CommandResult, main_host, read_file, run_command, write_file }
 import ./reader { between, read_rings }
 
@@ -364,5 +366,22 @@ test "--help shows a plan that works" with scenarios {
   with_tool(() => {
     shown = between(run_command("--help").stdout, "like this:\n", "  LENGTH") else panic("no plan")
     expect book_plan.read(shown).map(line => line.source) == [:drawn(4), :named(7)]
+  })
+}
+
+// The digests are of files that were saved before there was a third paper.
+test "single pages, and books on A4 and letter, keep every byte" with scenarios {
+  set_time_limit(120s)
+  (arguments, digest) = each(
+    ("2 6", "66784cd114adec47"),
+    ("--book plan.txt", "09e0e66034fce72c"),
+    ("--book plan.txt --paper letter", "1bf88da2fc05fc8c"),
+  )
+
+  with_tool(() => {
+    write_file("plan.txt", "1: 1 1\nrings 6 2 --seed 1\n1: 3 3 3\nrings 30 --seed 9\n")
+    expect run_command("{arguments} --seed 1 --out puzzles --key keys").exit_code == 0
+    both = ["puzzles", "keys"].map(name => read_file(name) else panic("it wasn't saved")).join("")
+    expect codec.hex(sha256.sha256(both)).first_bytes(16) == digest
   })
 }
