@@ -11,19 +11,33 @@ const page_width = 1000.0
 const margin = 50.0
 pub const column_width = page_width - 2.0 * margin
 
-// The bare paper below a heap.
-const heap_gap = 24.0
-
 // Room around a picture's circles, for the rope's width and the letters.
 const picture_padding = 20.0
 
+pub table Style | weight: Str {
+  title         | "bold"
+  heading       | "bold"
+  body          | "normal"
+  caption       | "normal"
+  footnote      | "normal"
+}
+
+// How closely a page is set. The distance between lines and the gap after a paragraph are shares of
+// the text's size. `heap_gap` is the bare paper below a heap. Below a row of figures, it's `drop`
+// to their captions' baseline, and `row_gap` to what follows.
+table Setting | leading: F64 | text_gap: F64 | heap_gap: F64 | drop: F64 | row_gap: F64 {
+  full        | 1.4          | 0.5           | 24.0          | 20.0      | 56.0
+}
+
 // `line_length` is how many characters fit in the column, even in a wide font.
-pub table Style | size: F64 | weight: Str | line_length: Int {
-  title         | 44.0      | "bold"      | 30
-  heading       | 28.0      | "bold"      | 45
-  body          | 23.0      | "normal"    | 70
-  caption       | 19.0      | "normal"    | 80
-  footnote      | 14.0      | "normal"    | 100
+data Font { size: F64, line_length: Int }
+
+table font_of(setting: Setting, style: Style) -> Font {
+  :full | :title    => Font { size: 44.0, line_length: 30 }
+  :full | :heading  => Font { size: 28.0, line_length: 45 }
+  :full | :body     => Font { size: 23.0, line_length: 70 }
+  :full | :caption  => Font { size: 19.0, line_length: 80 }
+  :full | :footnote => Font { size: 14.0, line_length: 100 }
 }
 
 // Rings, drawn with (0, 0) as their top left corner.
@@ -47,6 +61,7 @@ pub type Sheet {
   title: Text,
   width: F64 = page_width,
   column: F64 = column_width,
+  setting: Setting = :full,
   parts: List<Html> = [],
   filled: F64 = margin,
 }
@@ -66,12 +81,13 @@ pub fn Sheet.on_paper(stock: Paper, heading: Str, title: Str) -> Sheet {
 }
 
 pub fn Sheet.write(edit self, text: Str, style: Style) {
-  for line in wording.wrap(text, style.line_length) {
-    @parts.push(centered(line, vec2(@width / 2.0, @filled + style.size), style))
-    @filled += style.size * 1.4
+  font = font_of(@setting, style)
+  for line in wording.wrap(text, font.line_length) {
+    @parts.push(@centered(line, vec2(@width / 2.0, @filled + font.size), style))
+    @filled += font.size * @setting.leading
   }
 
-  @filled += style.size * 0.5
+  @filled += font.size * @setting.text_gap
 }
 
 // Adds a picture, shrunk if it's wider than the column.
@@ -83,7 +99,7 @@ pub fn Sheet.show(edit self, picture: Picture) {
 fn Sheet.show_centered(edit self, picture: Picture, scale: F64, height: F64) {
   spare = vec2(@width, height) - picture.size * scale
   @parts.push(placed(picture.svg, vec2(spare.x / 2.0, @filled + spare.y / 2.0), scale))
-  @filled += height + heap_gap
+  @filled += height + @setting.heap_gap
 }
 
 // Adds figures side by side, in as many rows as they need. Each has to fit in the column.
@@ -91,29 +107,34 @@ pub fn Sheet.show_figures(edit self, figures: [Figure], scale: F64) {
   var first = 0
   while first < figures.size {
     var end = first + 1
-    while end < figures.size and row_width(figures[first..=end], scale) <= @column { end += 1 }
+    while end < figures.size and @row_width(figures[first..=end], scale) <= @column { end += 1 }
     @show_row(figures[first..end], scale)
     first = end
   }
 }
 
-fn Figure.width(self, scale: F64) -> F64 {
-  max(@picture.size.x * scale, F64(@caption.size) * Style.caption.size * 0.6) + 24.0
+fn Sheet.figure_width(self, figure: Figure, scale: F64) -> F64 {
+  caption_width = F64(figure.caption.size) * font_of(@setting, :caption).size * 0.6
+  max(figure.picture.size.x * scale, caption_width) + 24.0
 }
 
-fn row_width(figures: [Figure], scale: F64) -> F64 { figures.sum(figure => figure.width(scale)) }
+fn Sheet.row_width(self, figures: [Figure], scale: F64) -> F64 {
+  figures.sum(figure => @figure_width(figure, scale))
+}
 
 fn Sheet.show_row(edit self, figures: [Figure], scale: F64) {
-  var height = 0.0, left = (@width - row_width(figures, scale)) / 2.0
+  var height = 0.0, left = (@width - @row_width(figures, scale)) / 2.0
   for figure in figures { height = max(height, figure.picture.size.y * scale) }
   for figure in figures {
-    middle = vec2(left + figure.width(scale) / 2.0, @filled + height / 2.0)
+    middle = vec2(left + @figure_width(figure, scale) / 2.0, @filled + height / 2.0)
     @parts.push(placed(figure.picture.svg, middle - figure.picture.size * (scale / 2.0), scale))
-    @parts.push(centered(figure.caption, vec2(middle.x, @filled + height + 20.0), :caption))
-    left += figure.width(scale)
+    @parts.push(
+      @centered(figure.caption, vec2(middle.x, @filled + height + @setting.drop), :caption)
+    )
+    left += @figure_width(figure, scale)
   }
 
-  @filled += height + 56.0
+  @filled += height + @setting.row_gap
 }
 
 // Returns the SVG file. It opens `zoom` times as large as the page's own units.
@@ -138,7 +159,7 @@ pub fn Sheet.finish_on_paper(
   thinnest_rope: Int,
   write_rest: fn(edit Sheet),
 ) -> Html? {
-  var trial = Sheet { title: "", width: @width, column: @column, filled: @filled + heap_gap }
+  var trial = Sheet { ..self, filled: @filled + @setting.heap_gap }
   write_rest(edit trial)
   room = Extent { width: stock.width, height: stock.height - rounded_up(trial.filled) }
   needed = Extent { width: rounded_up(heap.size.x), height: rounded_up(heap.size.y) }
@@ -159,9 +180,9 @@ fn rounded_up(length: F64) -> Int {
 
 fn millimeters(units: Int) -> Text { (F64(units) * paper.unit).to_fixed(3) }
 
-fn centered(line: Str, at: Point, style: Style) -> Html {
+fn Sheet.centered(self, line: Str, at: Point, style: Style) -> Html {
   """
-    <text x="{number(at.x)}" y="{number(at.y)}" font-size="{number(style.size)}" font-weight="{style.weight}" text-anchor="middle" fill="{ink}">{line}</text>
+    <text x="{number(at.x)}" y="{number(at.y)}" font-size="{number(font_of(@setting, style).size)}" font-weight="{style.weight}" text-anchor="middle" fill="{ink}">{line}</text>
 
     """
 }
