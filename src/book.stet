@@ -37,11 +37,12 @@ fn Book.html(self, title: Str, stock: Paper, draw: fn(Entry, Int) -> Html?) -> T
   size: Html = match stock {
     :a4 => `<style>@page { size: A4 portrait; margin: 0 }</style>`
     :letter => `<style>@page { size: letter portrait; margin: 0 }</style>`
+    :a5 => `<style>@page { size: A5 portrait; margin: 0 }</style>`
   }
 
   var sections = List<Html>()
   for index, entry in @entries {
-    page = draw(entry, index + 1) else panic("a chosen puzzle fits on both papers")
+    page = draw(entry, index + 1) else panic("the book was found to fit its paper")
     sections.push("<section>\n{page}\n</section>\n")
   }
 

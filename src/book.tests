@@ -50,7 +50,8 @@ test "the puzzles' file holds no answers" {
 }
 
 test "each file asks for its paper, and needs no other file" {
-  (stock, size) = each((Paper.a4, "A4 portrait"), (Paper.letter, "letter portrait"))
+  (stock, size) =
+    each((Paper.a4, "A4 portrait"), (Paper.letter, "letter portrait"), (Paper.a5, "A5 portrait"))
   book = book_of("1: 1 1", 0)
   for html in [book.puzzles(stock), book.keys(stock)] {
     expect html.starts_with("<!doctype html>") and html.ends_with("</html>\n")

@@ -9,6 +9,9 @@ import ./wording
 
 const max_passed_over = 50
 
+// A chosen puzzle fits on these. A5 has no say, or it would change the books on the other two.
+const deciding_papers: List<Paper> = [:a4, :letter]
+
 // A puzzle for a book. `line` is the number of the plan's line that asked for it.
 pub type Entry {
   pub readonly made: Puzzle,
@@ -26,7 +29,11 @@ pub fn Entry.command(self) -> Text { wording.command(@made.lengths, @seed) }
 // Why a seed is passed over.
 pub type Pass = no_puzzle(Refusal) | repeat | too_large
 
-pub type Cause = named(Pass) | passed_over(List<Pass>) | out_of_seeds
+pub type Cause =
+  | named(Pass)
+  | passed_over(List<Pass>)
+  | out_of_seeds
+  | misses_paper(page: Text, stock: Paper)
 
 // A line of the plan that can't have its puzzles.
 pub data Stuck { line: Int, cause: Cause }
@@ -47,14 +54,16 @@ pub fn Stuck.message(self) -> Text {
       "passed over {passes.size} seeds in a row: {tally.join(", and ")}"
     }
     :out_of_seeds => "ran out of seeds, since {Int.max_value()} is the last"
+    :misses_paper(page, stock) =>
+      "{page} is too large for {stock.name.upper_ascii()} paper, though it fits A4 and letter"
   }
 
   "line {@line}: {why}"
 }
 
-// Every page is tried, so that neither the paper nor `--key` changes which puzzles a book has.
+// All four pages are tried, so that neither the paper nor `--key` changes which puzzles a book has.
 fn fits_on_paper(entry: Entry) -> Bool {
-  Paper.all.all(stock => {
+  deciding_papers.all(stock => {
     pages.puzzle_on_paper(entry.made, entry.command(), 1, stock) is not none
       and pages.key_on_paper(entry.made, entry.command(), 1, stock) is not none
   })
@@ -148,4 +157,23 @@ pub fn choose(plan: [Line], book_seed: Int) -> List<Entry> {
   }
 
   chosen.entries.sorted_by(entry => (entry.line, entry.false_overlaps, entry.seed))
+}
+
+// Fails at the first page that's wanted and doesn't fit on `stock`. No other puzzle can take its
+// place, since a book is the same on every paper.
+pub fn check_fit(entries: [Entry], stock: Paper, with_keys: Bool) {
+  if deciding_papers.has(stock) { return }
+
+  for index, entry in entries {
+    (number, command) = (index + 1, entry.command())
+    page = if pages.puzzle_on_paper(entry.made, command, number, stock) is none {
+      "puzzle"
+    } else if with_keys and pages.key_on_paper(entry.made, command, number, stock) is none {
+      "the key to puzzle"
+    } else {
+      continue
+    }
+
+    fail Stuck { line: entry.line, cause: :misses_paper("{page} {number} ({command})", stock) }
+  }
 }

@@ -45,12 +45,35 @@ test "a heap is passed over if any one of its four pages doesn't fit" {
 
   (lengths, seed, fits) = cases[each(0..3)]
   made = maker.make(lengths, seed)
-  expect fits == Paper.all.flat_map(stock => [
+  expect fits == [Paper.a4, Paper.letter].flat_map(stock => [
     pages.puzzle_on_paper(made, "note", 1, stock) is not none,
     pages.key_on_paper(made, "note", 1, stock) is not none,
   ])
 
   expect seeds("1: {lengths.map(length => "{length}").join(" ")}", seed) == [seed + 1]
+}
+
+fn complaint_on_a5(plan: Str, book_seed: Int, with_keys: Bool) -> Text {
+  check_fit(choose(book_plan.read(plan), book_seed), :a5, with_keys) catch Stuck(stuck) {
+    return stuck.message()
+  }
+
+  "none"
+}
+
+test "a heap that only misses A5 is still chosen, and then the first such one stops an A5 book" {
+  set_time_limit(120s)
+  plan = "2: 1 1\n\n1: 9\nrings 3 3 3 --seed 2796"
+  expect seeds(plan, 11)[2..] == [11, 2796]
+  expect complaint_on_a5(plan, 11, with_keys: each(false, true))
+    == "line 3: puzzle 3 (rings 9 --seed 11) is too large for A5 paper, though it fits A4 and letter"
+}
+
+test "a key that misses A5 only stops a book whose keys are wanted" {
+  plan = "rings 6 6 6 --seed 3"
+  expect complaint_on_a5(plan, 0, with_keys: false) == "none"
+  expect complaint_on_a5(plan, 0, with_keys: true)
+    .starts_with("line 1: the key to puzzle 1 (rings 6 6 6 --seed 3) is too large for A5")
 }
 
 test "a named puzzle that would be passed over is refused, with the reason" {

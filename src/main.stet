@@ -128,7 +128,11 @@ fn make_book(plan: Path, seed: Int, stock: Paper, out: Path, key: Path?) -> u8 {
     }
   }
 
-  entries = choice.choose(lines, seed) catch stuck {
+  entries = {
+    chosen = choice.choose(lines, seed)
+    choice.check_fit(chosen, stock, with_keys: key is not none)
+    chosen
+  } catch stuck {
     return io.report(1, "rings: {system.unquoted_line(stuck.message())}")
   }
 

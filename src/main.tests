@@ -3,7 +3,7 @@ import codec
 import file_details
 import sha256
 import server/scenarios { CommandResult, main_host, read_file, run_command, write_file }
-import ./reader { between, read_rings }
+import ./reader { Drawn, between, read_page, read_rings }
 
 fn with_tool(scene: fn()) { scenarios.run(main, autostart: false, scene) }
 
@@ -208,6 +208,14 @@ const book_command = "--book plan.txt --out book.html --key keys.html"
 
 fn sheets_in(name: Str) -> Int { (read_file(name) else "").count("<svg") }
 
+// The words and the heap of each page in a book's file.
+fn contents(name: Str) -> List<(Text, List<Drawn>)> {
+  (read_file(name) else panic("it wasn't saved")).split_text("<section>").list()[1..].map(svg => {
+    page = read_page(svg)
+    (page.words(), page.groups[0].rings)
+  })
+}
+
 test "a book is saved, and its list printed" with scenarios {
   set_time_limit(120s)
   cases: List<(Text, Int, List<Text>)> = [
@@ -269,11 +277,76 @@ test "a book is saved, and its list printed" with scenarios {
 
     // Neither the paper nor the key changes the list.
     expect run_command("--book plan.txt --seed {seed} --out other.html --paper letter") == listed
+    expect run_command("--book plan.txt --seed {seed} --out other.html --paper a5") == listed
+  })
+}
+
+test "an A5 book has the list, the heaps and the words of the A4 one" with scenarios {
+  set_time_limit(120s)
+  cases: List<(Text, Int, List<Text>)> = [
+    (
+      "# Pocket book\n2: 3 2\n2: 3 3 3\n",
+      1,
+      [
+        "1. rings 2 3 --seed 1: cut B, false overlaps 4",
+        "2. rings 2 3 --seed 2: cut E, false overlaps 4",
+        "3. rings 3 3 3 --seed 2: cut G, false overlaps 9",
+        "4. rings 3 3 3 --seed 1: cut G, false overlaps 10",
+      ],
+    ),
+    (
+      "3: 2 2 2\nrings 2 2 2 --seed 3\nrings 3 3 3 --seed 10\n",
+      5,
+      [
+        "1. rings 2 2 2 --seed 5: cut D, false overlaps 6",
+        "2. rings 2 2 2 --seed 6: cut E, false overlaps 7",
+        "3. rings 2 2 2 --seed 8: cut G, false overlaps 7",
+        "4. rings 2 2 2 --seed 3: cut D, false overlaps 7",
+        "5. rings 3 3 3 --seed 10: cut E, false overlaps 10",
+      ],
+    ),
+    (
+      "3: 1 1\n1: 4\n2: 2 2\n",
+      0,
+      [
+        "1. rings 1 1 --seed 0: cut B, false overlaps 1",
+        "2. rings 1 1 --seed 1: cut A, false overlaps 1",
+        "3. rings 1 1 --seed 6: cut C, false overlaps 1",
+        "4. rings 4 --seed 0: cut B, false overlaps 2",
+        "5. rings 2 2 --seed 0: cut C, false overlaps 4",
+        "6. rings 2 2 --seed 1: cut A, false overlaps 4",
+      ],
+    ),
+  ]
+
+  (plan, seed, lines) = cases[each(0..3)]
+  with_tool(() => {
+    write_file("plan.txt", plan)
+    listed = CommandResult { stdout: "Book seed {seed}\n{lines.join("\n")}\n" }
+    expect run_command("{book_command} --seed {seed}") == listed
+    on_a4 = contents("book.html") + contents("keys.html")
+    expect on_a4.size == 2 * lines.size
+    expect run_command("{book_command} --seed {seed} --paper a5") == listed
+    expect contents("book.html") + contents("keys.html") == on_a4
+  })
+}
+
+test "an A5 book is made without --key, even if one of its keys wouldn't fit" with scenarios {
+  with_tool(() => {
+    write_file("plan.txt", "rings 6 6 6 --seed 3")
+    on_a4 = run_command("{book_command} -s 0")
+    expect run_command("--book plan.txt --out small.html -s 0 --paper a5") == on_a4
+    expect contents("small.html") == contents("book.html") and sheets_in("small.html") == 1
   })
 }
 
 test "the two files are the plan's puzzles and keys, on the paper that's asked for" with scenarios {
-  (option, stock) = each(("", Paper.a4), ("--paper a4", Paper.a4), ("--paper letter", Paper.letter))
+  (option, stock) = each(
+    ("", Paper.a4),
+    ("--paper a4", Paper.a4),
+    ("--paper letter", Paper.letter),
+    ("--paper a5", Paper.a5),
+  )
   with_tool(() => {
     write_file("plan.txt", concat(["# Caf", [0xe9], ", in an old encoding\n2: 2 3"]))
     expect run_command("{book_command} -s 5 {option}").exit_code == 0
@@ -319,7 +392,12 @@ test "a book that's refused prints no list and changes no file" with scenarios {
     ("1: 3 3", "--book folder -o book.html", 2, "folder"),
     ("1: 3 3", "{book_command} 3 3", 2, "lengths"),
     ("1: 3 3", "--book plan.txt --key keys.html", 2, "--out"),
-    ("1: 3 3", "{book_command} --paper a5", 2, "--paper"),
+    ("1: 2 3\n", "{book_command} --paper a6", 2, "--paper has to be one of a4, letter, a5"),
+    ("1: 3 3", "3 3 3 --paper a5", 2, "--paper needs --book"),
+    ("1: 2 2\n4: 1 1\n", "{book_command} --paper a5", 1, "line 2: passed over 50 seeds"),
+    ("1: 1 1\n1: 10 10", "{book_command} --paper a5", 1, "line 2: puzzle 2 (rings 10 10 --seed 0)"),
+    ("rings 6 6 6 --seed 3", "{book_command} --paper a5", 1, "line 1: the key to puzzle 1"),
+    ("2: 2 3\n", "--book plan.txt -o book.html -k nodir/keys.html --paper a5", 3, "nodir"),
     ("1: 3 3", "3 3 -o book.html --paper a4", 2, "--paper needs --book"),
     ("1: 3 3", "--book plan.txt -o ./plan.txt", 2, "--book and --out lead to the same place"),
     ("1: 3 3", "--book plan.txt -o book.html -k plan.txt", 2, "--book and --key"),
@@ -359,6 +437,12 @@ test "wherever a book's files go, both are saved and listed, or nothing changes"
     }
 
     expect everything() == expected
+  })
+}
+
+test "--help names every paper" with scenarios {
+  with_tool(() => {
+    expect run_command("--help").stdout.contains("a4, letter, a5")
   })
 }
 

@@ -28,7 +28,7 @@ const thinnest_in_puzzle = millimeter * 15 / 10
 const legend_scale_on_paper = 0.68
 
 // A key on paper takes the first of these that fits. In each, the freed chains' ropes are about as
-// wide as the thinnest that the heap may have, and a row of them is about as wide as the paper.
+// wide as the thinnest that the heap may have, and a row of `per_row` rings is about as wide as A4.
 table KeyLayout | chain_scale: F64 | per_row: Int | thinnest_in_heap: Int {
   roomy         | 0.78             | 11           | millimeter * 17 / 10
   tight         | 0.55             | 17           | millimeter * 12 / 10
@@ -235,8 +235,9 @@ pub fn key_on_paper(made: Puzzle, footnote: Str, number: Int, stock: Paper) -> H
     var page =
       Sheet.on_paper(stock, "Key to Puzzle {number}", "Cut Ring {letter_of(made.answer, looks)}")
     explain(edit page, made, looks)
+    per_row = layout.per_row * stock.width / Paper.a4.width
     finished = page.finish_on_paper(stock, heap, layout.thinnest_in_heap, (edit rest) => {
-      show_freed(edit rest, made, looks, layout.per_row, layout.chain_scale)
+      show_freed(edit rest, made, looks, per_row, layout.chain_scale)
       rest.write(footnote, :footnote)
     })
 

@@ -297,11 +297,47 @@ test "the puzzle says what a chain is, and the key why a cut with the right numb
 
 fn rope_millimeters(group: Group, page: Page) -> F64 { 12.0 * group.scale * page.zoom }
 
+// Each size of text on A4, and what it becomes on A5.
+const sizes_on_a5: List<(F64, F64)> = [
+  (44.0, 25.0),
+  (28.0, 18.0),
+  (23.0, 17.2),
+  (19.0, 13.0),
+  (14.0, 12.0),
+]
+
+// The size of each word, since lines may break in other places.
+fn word_sizes(page: Page) -> List<F64> {
+  page.lines.flat_map(line => List.filled(line.text.words().count(), line.font_size))
+}
+
+fn expect_text_suits_a5(page: Page, single: Page, heading: Str) {
+  on_a4 = List.filled(heading.words().count(), 28.0) + word_sizes(single)
+  expect word_sizes(page)
+    == on_a4.filter_map(size => sizes_on_a5.first_where(pair => pair.0 == size)?.1)
+  for at, size in word_sizes(page) {
+    is_caption_or_foot = on_a4[at] < 23.0
+    expect size * page.zoom * 72.0 / 25.4 >= if is_caption_or_foot { 6.0 } else { 9.0 }
+  }
+}
+
+table size_in_millimeters(stock: Paper) -> (F64, F64) {
+  :a4     => (210.0, 297.0)
+  :letter => (215.9, 279.4)
+  :a5     => (148.0, 210.0)
+}
+
 // Holds a page of a book to the page that the puzzle has alone, and to the paper.
 fn expect_printable(svg: Html, alone: Str, heading: Str, stock: Paper, thinnest: F64) {
   (page, single) = (read_page(svg.text()), read_page(alone))
   expect page.words() == "{heading} {single.words()}"
-  expect page.lines.map(line => line.font_size) == [28.0] + single.lines.map(line => line.font_size)
+  if stock == :a5 {
+    expect_text_suits_a5(page, single, heading)
+  } else {
+    expect page.lines.map(line => line.font_size)
+      == [28.0] + single.lines.map(line => line.font_size)
+  }
+
   expect page.groups[0].rings == single.groups[0].rings
   expect page.groups[0].glows == single.groups[0].glows
   expect page.groups.map(group => group.rings.map(ring => (ring.letter, ring.color)))
@@ -309,8 +345,8 @@ fn expect_printable(svg: Html, alone: Str, heading: Str, stock: Paper, thinnest:
   expect_nothing_collides(page)
   expect page.lines.min_by(line => line.area.low.y)?.text == heading
 
-  paper_size = if stock == :a4 { vec2(210.0, 297.0) } else { vec2(215.9, 279.4) }
-  margins = (paper_size - page.area.high * page.zoom) * 0.5
+  (width, height) = size_in_millimeters(stock)
+  margins = (vec2(width, height) - page.area.high * page.zoom) * 0.5
   expect 12.0 <= margins.x < 13.0 and 12.0 <= margins.y < 13.0
   expect (page.zoom - 0.185).abs() < 1e-9
   expect page.groups.all(group => thinnest <= rope_millimeters(group, page) <= 3.0)
@@ -357,7 +393,29 @@ test "on paper, a page keeps all that it has, and its heap uses the room that's 
     List.filled(12, 1),
   ]
 
-  expect expect_printable_if_it_fits(cases[each(0..8)], 1, each(Paper.all))
+  expect expect_printable_if_it_fits(cases[each(0..8)], 1, each(Paper.a4, Paper.letter))
+}
+
+test "so does one on A5" {
+  set_time_limit(120s)
+  cases: List<(List<Length>, Int)> = [
+    ([1, 1], 1),
+    ([2, 6], 1),
+    ([3, 3, 3], 10),
+    ([1, 2, 3, 4], 1),
+    ([12], 1),
+    ([20], 0),
+    ([2, 18], 11),
+    (List.filled(8, 1), 1),
+  ]
+
+  (lengths, seed) = cases[each(0..8)]
+  expect expect_printable_if_it_fits(lengths, seed, :a5)
+}
+
+test "the usual puzzle fits on A5, and so does its key" {
+  set_time_limit(120s)
+  expect expect_printable_if_it_fits([3, 3, 3], each(0..30), :a5)
 }
 
 type Upto6 = Int where 1 <= it <= 6

@@ -5,9 +5,10 @@
 pub table Paper | width: Int | height: Int {
   a4            | 1000       | 1470
   letter        | 1031       | 1375
+  a5            | 665        | 1000
 }
 
-// One of a page's units, in millimeters. It's the same on both papers, and so is the text's size.
+// One of a page's units, in millimeters. It's the same on every paper.
 pub const unit = 0.185
 
 // Widths of rope, in nanometers. A rope is 12 units wide, so it gains `rope_per_step` with each

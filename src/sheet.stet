@@ -27,17 +27,23 @@ pub table Style | weight: Str {
 // to their captions' baseline, and `row_gap` to what follows.
 table Setting | leading: F64 | text_gap: F64 | heap_gap: F64 | drop: F64 | row_gap: F64 {
   full        | 1.4          | 0.5           | 24.0          | 20.0      | 56.0
+  compact     | 1.2          | 0.25          | 16.0          | 11.0      | 22.0
 }
 
 // `line_length` is how many characters fit in the column, even in a wide font.
 data Font { size: F64, line_length: Int }
 
 table font_of(setting: Setting, style: Style) -> Font {
-  :full | :title    => Font { size: 44.0, line_length: 30 }
-  :full | :heading  => Font { size: 28.0, line_length: 45 }
-  :full | :body     => Font { size: 23.0, line_length: 70 }
-  :full | :caption  => Font { size: 19.0, line_length: 80 }
-  :full | :footnote => Font { size: 14.0, line_length: 100 }
+  :full    | :title    => Font { size: 44.0, line_length: 30 }
+  :full    | :heading  => Font { size: 28.0, line_length: 45 }
+  :full    | :body     => Font { size: 23.0, line_length: 70 }
+  :full    | :caption  => Font { size: 19.0, line_length: 80 }
+  :full    | :footnote => Font { size: 14.0, line_length: 100 }
+  :compact | :title    => Font { size: 25.0, line_length: 36 }
+  :compact | :heading  => Font { size: 18.0, line_length: 50 }
+  :compact | :body     => Font { size: 17.2, line_length: 64 }  // 9.02 pt
+  :compact | :caption  => Font { size: 13.0, line_length: 85 }  // 6.8 pt
+  :compact | :footnote => Font { size: 12.0, line_length: 92 }  // 6.3 pt
 }
 
 // Rings, drawn with (0, 0) as their top left corner.
@@ -74,7 +80,10 @@ pub fn Sheet.new(title: Str) -> Sheet {
 
 // A page of a book, with `heading` above its title. It's all column, as the margins lie outside it.
 pub fn Sheet.on_paper(stock: Paper, heading: Str, title: Str) -> Sheet {
-  var sheet = Sheet { title, width: F64(stock.width), column: F64(stock.width), filled: 0.0 }
+  // Ropes can't shrink with the paper, so on A5 the text gives up all the room that it can.
+  setting: Setting = if stock == :a5 { :compact } else { :full }
+  width = F64(stock.width)
+  var sheet = Sheet { title, width, column: width, setting, filled: 0.0 }
   sheet.write(heading, :heading)
   sheet.write(title, :title)
   sheet
