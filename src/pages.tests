@@ -413,6 +413,11 @@ test "so does one on A5" {
   expect expect_printable_if_it_fits(lengths, seed, :a5)
 }
 
+test "on A5, what a chain is takes two even lines" {
+  svg = puzzle_on_paper(maker.make([1, 1], 0), "", 1, :a5) else panic("it doesn't fit")
+  expect read_page(svg.text()).lines.any(line => line.text == "rings, with no fork and no loop.")
+}
+
 test "the usual puzzle fits on A5, and so does its key" {
   set_time_limit(120s)
   expect expect_printable_if_it_fits([3, 3, 3], each(0..30), :a5)

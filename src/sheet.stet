@@ -91,7 +91,12 @@ pub fn Sheet.on_paper(stock: Paper, heading: Str, title: Str) -> Sheet {
 
 pub fn Sheet.write(edit self, text: Str, style: Style) {
   font = font_of(@setting, style)
-  for line in wording.wrap(text, font.line_length) {
+  lines = match @setting {
+    :full => wording.wrap(text, font.line_length)
+    :compact => wording.wrap_evenly(text, font.line_length)
+  }
+
+  for line in lines {
     @parts.push(@centered(line, vec2(@width / 2.0, @filled + font.size), style))
     @filled += font.size * @setting.leading
   }

@@ -70,3 +70,11 @@ pub fn wrap(text: Str, width: Int) -> List<Text> {
 
   lines
 }
+
+// Breaks text into as many lines as `wrap` does, but as short as they can be, which evens them out.
+pub fn wrap_evenly(text: Str, width: Int) -> List<Text> {
+  line_count = wrap(text, width).size
+  var narrowest = width
+  while narrowest > 1 and wrap(text, narrowest - 1).size == line_count { narrowest -= 1 }
+  wrap(text, narrowest)
+}
