@@ -1,5 +1,5 @@
 #!/usr/bin/env python3
-# Prints a book from Chromium on both papers, with its default settings, and measures the PDFs.
+# Prints a book from Chromium on each paper, with its default settings, and measures the PDFs.
 import os, re, shutil, subprocess, sys, zlib
 
 if not shutil.which("chromium"):
@@ -8,6 +8,10 @@ if not shutil.which("chromium"):
 
 # The smallest heap, usual ones, and some that barely fit.
 PLAN = "1: 1 1\n1: 3 3 3\nrings 30 --seed 9\n1: 10 10 10\n1: " + "1 " * 17 + "\n1: 1 2 3 4 5 6\n"
+A5_PLAN = (
+    "1: 1 1\n1: 3 3 3\nrings 20 --seed 0\nrings 1 1 1 13 --seed 83\nrings 6 6 6 --seed 56\n"
+    "rings " + "1 " * 9 + "--seed 60\n"
+)
 MILLIMETERS_PER_POINT = 25.4 / 72
 
 
@@ -22,8 +26,10 @@ def sheets(pdf):
 
 
 def measure(commands):
-    """Returns the points where ropes and text are drawn, and each ring's width of rope."""
+    """Returns the points where ropes and text are drawn, each ring's width of rope, and the sizes of
+    the text outside the pictures, in points."""
     state, saved, points, ropes = (MILLIMETERS_PER_POINT, MILLIMETERS_PER_POINT, 0, 0), [], [], []
+    texts = []
     for *words, operator in filter(None, map(str.split, commands.splitlines())):
         x_scale, y_scale, left, bottom = state
         if operator == "q":
@@ -38,11 +44,19 @@ def measure(commands):
                 points.append(at)
         elif operator == "S":  # Only ropes have lines, and a rope is 12 of its picture's units wide.
             ropes.append(12 * x_scale)
-    return points, ropes
+        elif operator == "Tf":
+            texts.append(((left, bottom), float(words[-1]) * x_scale / MILLIMETERS_PER_POINT))
+    # A ring's letter is placed from its picture's corner, and the rest from the heading's.
+    return points, ropes, {size for corner, size in texts if corner == texts[0][0]}
 
 
-open("plan.txt", "w").write(PLAN)
-for paper, paper_size in [("a4", (210, 297)), ("letter", (215.9, 279.4))]:
+for paper, paper_size, plan in [
+    ("a4", (210, 297), PLAN),
+    ("letter", (215.9, 279.4), PLAN),
+    ("a5", (148, 210), A5_PLAN),
+]:
+    open("plan.txt", "w").write(plan)
+    sizes_in_book = set()
     book = f"--book plan.txt --seed 1 --out puzzles.html --key keys.html --paper {paper}"
     subprocess.run([os.environ["PROGRAM"], *book.split()], check=True, capture_output=True)
     for name, thinnest in [("puzzles", 1.5), ("keys", 1.2)]:
@@ -57,7 +71,12 @@ for paper, paper_size in [("a4", (210, 297)), ("letter", (215.9, 279.4))]:
         for number, ((width, height), commands) in enumerate(printed, 1):
             where = f"{name} on {paper}, sheet {number}"
             assert abs(width - paper_size[0]) < 0.2 and abs(height - paper_size[1]) < 0.2, where
-            points, ropes = measure(commands)
+            points, ropes, sizes = measure(commands)
             margin = min(min(x, y, width - x, height - y) for x, y in points)
             assert margin >= 12, f"{where}: a margin of {margin} mm"
             assert thinnest <= min(ropes) and max(ropes) <= 3, f"{where}: ropes of {set(ropes)} mm"
+            sizes_in_book |= sizes
+
+    assert len(sizes_in_book) == 5, f"{paper}: text of {sizes_in_book} pt"
+    foot, caption, body, heading, title = sorted(sizes_in_book)
+    assert foot >= 6 and body >= 9, f"{paper}: text of {sizes_in_book} pt"
