@@ -18,3 +18,14 @@ done
 
 sed -n 's/.*: cut \(.*\),.*/\1/p' list > answers
 sed -n 's/^<title>Cut Ring \(.*\)<.*/\1/p' keys.html | cmp - answers
+
+# A pocket book of 100 puzzles has the list of the A4 one, and a page for each of its lines.
+printf '10: 2 3\n20: 2 2 2\n20: 3 3\n50: 3 3 3\n' > plan.txt
+"$PROGRAM" --book plan.txt --seed 1 --out book.html > list
+"$PROGRAM" --book plan.txt --seed 1 --out book.html --key keys.html --paper a5 > pocket_list
+cmp list pocket_list
+sed -n 's/^[0-9]*\. \(.*\): cut .*/\1/p' list > commands
+test "$(wc -l < commands)" -eq 100
+for file in book.html keys.html; do
+  sed -n 's/.*>\(rings .* --seed .*\)<.*/\1/p' $file | cmp - commands
+done
