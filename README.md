@@ -53,9 +53,9 @@ go by false overlaps, fewest first, and then by seed. Once the files are saved, 
     ...
 
 Print the files from a browser, at 100% and with its default margins. Each puzzle or key takes one
-sheet, A4 unless you ask for letter, and stays 12 mm from the edges. Ropes are 1.5 to 3 mm wide in a
-puzzle's heap, and at least 1.2 mm in a key's. A heap that needs thinner ones is too large. Many
-chains take more room than long ones. Going by 40 seeds each:
+sheet, and stays 12 mm from the edges. `--paper` is `a4` (the default), `letter` or `a5`. Ropes are
+1.5 to 3 mm wide in a puzzle's heap, and at least 1.2 mm in a key's. A heap that needs thinner ones
+is too large. Many chains take more room than long ones. On A4 and letter, going by 40 seeds each:
 
 | Seeds that fit | Lengths |
 |-|-|
@@ -67,11 +67,31 @@ chains take more room than long ones. Going by 40 seeds each:
 A hundred puzzles of `3 3 3` take 7 s, of `10 10 10` 30 s, and of `6 6 6 6 6` 70 s. Tiny puzzles run
 out: `1 1` has only three.
 
-It exits with 1 if a named puzzle would be passed over, or a line passes over 50 seeds in a row or
-runs out of them. It exits with 2 for a bad plan or command line, as when any two of the plan, the
-files and the list lead to one place, and with 3 if it can't write a file or the list. A line that's
-at fault is named. A refused run prints no list and changes no file, and a failure partway can leave
-what it does for one puzzle.
+It exits with 1 if a named puzzle would be passed over, a line passes over 50 seeds in a row or
+runs out of them, or a page is too large for A5. It exits with 2 for a bad plan or command line, as
+when any two of the plan, the files and the list lead to one place, and with 3 if it can't write a
+file or the list. A line that's at fault is named. A refused run prints no list and changes no file,
+and a failure partway can leave what it does for one puzzle.
+
+### On A5
+`--paper a5` makes the same book on upright sheets of 148 by 210 mm, in plain order. It has the same
+puzzles and list as on A4, so one set of keys serves both. Body text is 9 pt, and captions and the
+foot are a little over 6 pt.
+
+Ropes have the same limits as on A4, so a heap that fits there may not fit on A5. It isn't passed
+over, since that would change the book. The run is refused instead, and names the first such page:
+
+    rings: line 3: puzzle 3 (rings 9 --seed 11) is too large for A5 paper, though it fits A4 and letter
+
+Try another seed or smaller lengths. If it's only a key that's too large, leave out `--key`, and
+print the keys on A4. Of 3,000 seeds of `3 3 3`, two were too large. Going by 40 to 200 seeds each:
+
+| Seeds that fit on A5 | Lengths |
+|-|-|
+| nearly all | one chain of 12, three of 4, four of 3, five of 2, or six loose rings |
+| most | one chain of 16, three of 5, four of 4, five of 3, or eight loose rings |
+| a tenth to a half | one chain of 20, three of 6, four of 5, six of 2, or nine loose rings |
+| few or none | 30 rings, or 12 loose rings |
 
 ## How it works
 It plans the links (src/plan.stet), places the circles (layout), shakes them into a close heap
@@ -139,13 +159,16 @@ proved that the checks skip no ring, pair, crossing or cut, and so that these ho
   for 41 plans of small puzzles. Each page, key and line of a book is compared with what its command
   gives alone, and the puzzles' file is searched for answers.
 - That a book's pages keep all that the single ones have, with nothing cut off or overprinted, and
-  ropes of the right width. test/print.py also prints a book from Chromium on both papers, and
-  measures its sheets, ropes and margins, though not where a line of text ends. No other browser
-  has been tried.
+  ropes of the right width. test/print.py also prints a book from Chromium on each paper, and
+  measures its sheets, ropes, margins and sizes of text, though not where a line of text ends. No
+  other browser has been tried.
+- That an A5 book has the A4 one's list, heaps and words, and is refused if a page doesn't fit. The
+  code that chooses the puzzles isn't told the paper. One book on A4 and on letter, and one single
+  puzzle, are pinned byte for byte.
 - That the search finds a puzzle, for up to 16 chains and two requests of 20, and a layout for up
   to 20.
 - That with three chains of three, the answer is seldom the busiest, largest or most central ring.
 - The options, exit codes and files. A simulated disk tries missing folders, denied writes and
   running out of room, and is compared before and after. test/outputs.sh tries links, pipes and
   redirections, and test/large.sh runs the built program on 301 rings and at both limits.
-  test/large_book.sh makes a book of 100 large puzzles.
+  test/large_book.sh makes a book of 100 large puzzles, and one of 100 small ones on A5.
