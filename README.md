@@ -102,46 +102,47 @@ the files and the list.
 
 ## How sure it is
 **Checked on every run.** The search isn't proved, so each heap is checked before it's drawn. It's
-proved that the checks skip no ring, pair, crossing or cut, and so that these hold of every puzzle
-(the lemmas at the end of src/puzzle.stet):
-- The answer leaves chains of the requested lengths, and no other cut does. They're plain lines of
-  linked rings, with every other ring in just one of them, and no link from one to another. Two
-  rings are linked just when each passes over the other. Another cut may leave pieces of the same
-  sizes, but then one of them has a fork or a loop.
+proved that any heap that passes keeps these rules (the lemmas at the end of src/puzzle.stet):
+- The answer leaves chains of the requested lengths, and no other cut does. A chain is a plain line
+  of linked rings, and two rings are linked just when each passes over the other. Every ring but the
+  cut one is in just one chain, and no chain is linked to another.
 - Nothing is loose before the cut.
-- No ring of a chain passes under a ring of one that's to be lifted after it.
-- No link reaches through a ring that lies between its two.
+- The chains have an order for lifting off, in which none lies under a later one.
+- No link catches a third ring. The rings are stacked, and where one reaches down to link with a
+  lower one, it goes through no ring in between.
 - Two ropes either stay 32 pixels apart, or cross at 45° or more and leave no thin sliver. Each
   crossing is 32 pixels from any third rope, and each ring has a spot for its letter that far from
-  the ropes that cross it. A rope is 12 pixels wide, and these distances are from its middle.
-- Some rings overlap without being linked, and the outlines still form one piece without the answer.
+  the ropes that cross it. These are measured from the middle of a rope that's 12 pixels wide, and
+  a book scales them with the rope.
+- At least one pair of rings overlaps without being linked, and the heap still looks like one piece
+  without the answer. Even so, the outlines alone can give the answer away. That's rare with three
+  chains, but happens in about one puzzle in six of `2 2 2 2` or `3 3 3 3`.
 
 **Also proved.**
-- A cut is only said to leave no chains if it leaves a fork or a loop.
-- The check behind the key's other cuts picks out a ring just when it isn't the answer and its cut
-  leaves pieces of the requested sizes. It says a loop just when some piece has one, and a fork only
-  when there's a fork and no loop. Putting that on the page is only tested.
+- The other cuts that are found for the key are just those that leave pieces of the requested sizes.
+  Each is put down to a loop if any of its pieces has one. Otherwise it has a fork, and is put down
+  to that.
 - A list of lengths is accepted just when they're positive whole numbers within both limits, and no
   search starts beyond those limits.
 - A plan that's accepted has 1 to 100 puzzles, each of at most 20 chains and 30 freed rings. That a
   good plan is accepted, and read rightly, is only tested.
-- No two puzzles that are chosen for a book have the same lengths and the same links between the
-  same letters, and each is the one that the search gives for its lengths and seed alone. As many
-  are chosen as the plan asks for. Which seeds they have, and that the pages and the list show them,
-  is only tested.
-- Given a heap's size, the room for it and the thinnest rope allowed, its scale is the largest that
-  fits with ropes of at most 3 mm, and it's refused just when no scale would do. Measuring the heap
-  and the room, and passing the right limit, are only tested.
+- A book has as many puzzles in all as its plan asks for, and each is the one that its own lengths
+  and seed give alone. That each line gets its own count, lengths and seeds is only tested.
+- A book has no repeat: two puzzles with the same lengths, and the same links between the same
+  letters. Working out which ring has which letter is only tested.
+- A heap in a book is given the largest scale that fits its room with ropes of at most 3 mm. It's
+  refused just when its ropes would then be too thin. Measuring the heap and the room, using the
+  right limit for "too thin", and the size on paper are only tested.
 
 **Where the proofs stop.**
-- They take the measures in src/circle.stet on trust: whether two circles cross, where, at what
-  angle, and whether a point is inside one or how far from it. They're only tested.
-- They don't say that a letter's spot is on its own ring. That's only tested too.
+- They end before anything is drawn or printed. That the pages, the keys and the list show what was
+  worked out is only tested, and so are the options and the files.
+- They trust the geometry in src/circle.stet: whether two circles cross, where, at what angle, and
+  whether a point is inside one or how far from it. That's only tested, and so is that a letter's
+  spot is on its own ring.
 - They're about links and crossings, and not about moving real rope. That stacked rings with such
   links hide no tangle is an argument in src/pile.stet, and not a machine proof.
-- They end before the drawing, and say nothing of the SVG, the options or the files.
-- They cover the calls that return. They don't show that the search ends or finds a puzzle, or that
-  it never panics.
+- They don't show that the search ends or finds a puzzle, or that the program never crashes.
 
 **Only tested.**
 - That the freed chains are true chains and come apart. A knot invariant, the link determinant,
