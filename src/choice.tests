@@ -21,6 +21,12 @@ test "a line goes on from an earlier one with the same lengths, in any order" {
   expect seeds("2: 3 2\n1: 2 2 2\n2: 2 3", 2) == [2, 3, 2, 4, 5]
 }
 
+test "one puzzle's answer doesn't point to the next one's, by having its size" {
+  entries = choose(book_plan.read("1: 3 3 3\n1: 4 4 4\n1: 5 5 5"), 1)
+  expect Set.of(entries.map(entry => entry.made.pile.rings[entry.made.answer].radius.bits())).size
+    == 3
+}
+
 test "a named puzzle is settled first, but keeps its place and moves no line's first seed" {
   // Seeds 3 and 7 give the same links.
   expect seeds("3: 2 2 2\nrings 2 2 2 --seed 7", 2) == [2, 4, 5, 7]
