@@ -12,12 +12,12 @@ const max_passed_over = 50
 // A chosen puzzle fits on these. A5 has no say, or it would change the books on the other two.
 const deciding_papers: List<Paper> = [:a4, :letter]
 
-// A puzzle for a book. `line` is the number of the plan's line that asked for it.
+// A puzzle for a book. `line` is the plan's line that asked for it.
 pub type Entry {
   pub readonly made: Puzzle,
   pub readonly seed: Int,
   pub readonly false_overlaps: Int,
-  line: Int,
+  line: Line,
   links: Set<(Int, Int)>,  // by their letters
 }
   claim @made.lengths.size >= 1 and @made.lengths.size <= 20 and @made.lengths.sum() <= 30
@@ -81,6 +81,17 @@ spec fn has_no_repeat(entries: [Entry]) -> Bool {
   }
 }
 
+// A seed sets the answer's size and place, so only puzzles that the plan names may share one.
+spec fn has_own_seeds(entries: [Entry]) -> Bool {
+  every at, entry in entries {
+    every earlier in 0..at {
+      if entries[earlier].seed == entry.seed {
+        entries[earlier].line.source is :named(_) and entry.line.source is :named(_)
+      }
+    }
+  }
+}
+
 fn Entry.repeats(self, earlier: Entry) -> Bool {
   claim result == is_repeat(earlier, self)
 
@@ -100,7 +111,7 @@ fn Chosen.add(edit self, line: Line, seed: Int) {
     made,
     seed,
     false_overlaps: puzzle.decoy_count(made.pile),
-    line: line.number,
+    line,
     links: pages.lettered_links(made),
   }
 
@@ -131,10 +142,11 @@ fn Chosen.draw(edit self, line: Line, edit next: Int?) {
 
 pub fn choose(plan: [Line], book_seed: Int) -> List<Entry> {
   claim if succeeds { has_no_repeat(result) }
+  claim if succeeds { has_own_seeds(result) }
 
   claim if succeeds { result.size == plan.sum(line => line.puzzle_count()) }
   claim if succeeds {
-    result.map(entry => (entry.line, entry.false_overlaps, entry.seed)).is_sorted()
+    result.map(entry => (entry.line.number, entry.false_overlaps, entry.seed)).is_sorted()
   }
 
   var chosen = Chosen {}
@@ -156,7 +168,7 @@ pub fn choose(plan: [Line], book_seed: Int) -> List<Entry> {
     for _ in 0..count { chosen.draw(line, edit next) }
   }
 
-  chosen.entries.sorted_by(entry => (entry.line, entry.false_overlaps, entry.seed))
+  chosen.entries.sorted_by(entry => (entry.line.number, entry.false_overlaps, entry.seed))
 }
 
 // Fails at the first page that's wanted and doesn't fit on `stock`. No other puzzle can take its
@@ -174,6 +186,9 @@ pub fn check_fit(entries: [Entry], stock: Paper, with_keys: Bool) {
       continue
     }
 
-    fail Stuck { line: entry.line, cause: :misses_paper("{page} {number} ({command})", stock) }
+    fail Stuck {
+      line: entry.line.number,
+      cause: :misses_paper("{page} {number} ({command})", stock),
+    }
   }
 }

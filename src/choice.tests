@@ -136,7 +136,7 @@ fn look_at(lengths: [Length], seed: Int, lines: [List<Seen>]) -> Seen? {
 data ModelStuck { line: Int }
 
 fn model(wishes: [Wish], book_seed: Int) -> List<Seen> {
-  var lines = List.filled(wishes.size, List<Seen>()), tried = List<List<Length>>()
+  var lines = List.filled(wishes.size, List<Seen>()), tried = 0
   for at, wish in wishes {
     seed = wish.named else continue
     seen = look_at(wish.lengths, seed, lines) else fail ModelStuck { line: at + 1 }
@@ -146,8 +146,10 @@ fn model(wishes: [Wish], book_seed: Int) -> List<Seen> {
   for at, wish in wishes {
     var in_a_row = 0
     while wish.named is none and lines[at].size < wish.count {
-      seed = book_seed + tried.count(lengths => lengths == wish.lengths.sorted())
-      tried.push(wish.lengths.sorted())
+      seed = book_seed + tried
+      tried += 1
+      if wishes.any(other => other.named == seed) { continue }
+
       in_a_row += 1
       if look_at(wish.lengths, seed, lines) is some(seen) {
         lines[at].push(seen)
