@@ -32,6 +32,7 @@
 14. A book's file of puzzles holds no answers, even hidden.
 15. An A5 page has all that it has on A4. Its body text is at least 9 pt, and its captions and foot
     at least 6 pt. Headings and body text are the same size throughout a book.
+16. No drawn puzzle shares its seed with another puzzle in its book.
 
 ## Other rules
 - The cut ring is thrown away, so three chains of 3 come from a heap of 10 rings.
@@ -62,8 +63,8 @@
 - The first line at fault is the one that's reported. In a plan of more than 100 puzzles, that's the
   line that passes 100. A line that's past both 20 chains and 30 rings is told 20.
 - A line fails at the 50th seed in a row that it passes over. The count starts again with each line,
-  and with each puzzle that it takes. The seeds run out after 9223372036854775807.
-- A named puzzle doesn't move the seed that a drawing line starts from.
+  and with each puzzle that it takes. A named puzzle's seed is skipped, and neither adds to the count
+  nor starts it again. The seeds run out after 9223372036854775807.
 - A heap is too large to be chosen if its puzzle or its key doesn't fit, on A4 or on letter, even
   without `--key`. A5 has no say in that.
 - An A5 book is refused, with exit code 1, if a page that it would save doesn't fit. So a key only

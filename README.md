@@ -41,16 +41,20 @@ The plan is a text file of 1 to 100 puzzles. Each has lengths that add up to at 
     # Add a puzzle by the command at its foot.
     rings 2 3 5 --seed 7
 
-Named puzzles are settled first. Then each drawing line tries the book's seed (random if it isn't
-given), the next number, and so on, or goes on from an earlier line with the same lengths. It passes
-over a seed that gives no puzzle, a repeat (the same lengths, and the same links between the same
-letters), or a heap too large for A4 or letter paper. The book follows the plan, and a line's puzzles
-go by false overlaps, fewest first, and then by seed. Once the files are saved, it prints their list:
+Named puzzles are settled first. Then the first drawing line tries the book's seed (random if it
+isn't given), the next number, and so on, and each later line goes on after the last seed tried. A
+line skips any seed that a named puzzle has. It passes over a seed that gives no puzzle, a repeat
+(the same lengths, and the same links between the same letters), or a heap too large for A4 or letter
+paper. The book follows the plan, and a line's puzzles go by false overlaps, fewest first, and then
+by seed. Once the files are saved, it prints their list:
 
     Book seed 1
     1. rings 2 3 --seed 1: cut B, false overlaps 4
     2. rings 2 3 --seed 2: cut E, false overlaps 4
     ...
+
+Named puzzles may share a seed, so that you can remake an old book. But their answers are then often
+alike in place and size, even if their lengths differ, so a reader who solves one can guess the rest.
 
 Print the files from a browser, at 100% and with its default margins. Each puzzle or key takes one
 sheet, and stays 12 mm from the edges. `--paper` is `a4` (the default), `letter` or `a5`. Ropes are
@@ -130,6 +134,7 @@ proved that any heap that passes keeps these rules (the lemmas at the end of src
   and seed give alone. That each line gets its own count, lengths and seeds is only tested.
 - A book has no repeat: two puzzles with the same lengths, and the same links between the same
   letters. Working out which ring has which letter is only tested.
+- No drawn puzzle shares its seed with another puzzle in its book.
 - A heap in a book is given the largest scale that fits its room with ropes of at most 3 mm. It's
   refused just when its ropes would then be too thin. Measuring the heap and the room, using the
   right limit for "too thin", and the size on paper are only tested.

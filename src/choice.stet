@@ -1,6 +1,5 @@
 // Chooses a book's puzzles, and puts them in order.
 import ./book_plan { Line }
-import ./links { Length }
 import ./maker { Refusal }
 import ./pages
 import ./paper { Paper }
@@ -23,6 +22,7 @@ pub type Entry {
   claim @made.lengths.size >= 1 and @made.lengths.size <= 20 and @made.lengths.sum() <= 30
   claim maker.make(@made.lengths, @seed) returns alone and identical(alone, @made)
   claim @links == pages.lettered_links(@made)
+  claim if @line.source is :named(named) { @seed == named }
 
 pub fn Entry.command(self) -> Text { wording.command(@made.lengths, @seed) }
 
@@ -102,8 +102,14 @@ fn Entry.repeats(self, earlier: Entry) -> Bool {
 
 type Chosen { entries: List<Entry> = [] }
   claim has_no_repeat(@entries)
+  claim has_own_seeds(@entries)
 
 fn Chosen.add(edit self, line: Line, seed: Int) {
+  proved require match line.source {
+    :named(named) => seed == named and @entries.all(entry => entry.line.source is :named(_))
+    :drawn(_) => @entries.all(entry => entry.seed != seed)
+  }
+
   claim @entries.size == (old @entries).size + if succeeds { 1 } else { 0 }
 
   made = maker.make(line.lengths, seed) catch refusal { fail Pass.no_puzzle(refusal) }
@@ -123,12 +129,16 @@ fn Chosen.add(edit self, line: Line, seed: Int) {
 // Adds the first puzzle that will do, from the seed `next` on, and leaves `next` just after it.
 // `next` is none once the last seed has been tried.
 fn Chosen.draw(edit self, line: Line, edit next: Int?) {
+  proved require line.source is :drawn(_)
   claim if succeeds { @entries.size == (old @entries).size + 1 }
 
   var passes = List<Pass>()
   while passes.size < max_passed_over {
     seed = next else fail Stuck { line: line.number, cause: :out_of_seeds }
     next = seed.checked_add(1)
+
+    // A named puzzle's seed is skipped, and doesn't count as passed over.
+    if @entries.any(entry => entry.seed == seed) { continue }
     @add(line, seed) catch pass {
       passes.push(pass)
       continue
@@ -157,14 +167,13 @@ pub fn choose(plan: [Line], book_seed: Int) -> List<Entry> {
     chosen.add(line, seed) catch pass { fail Stuck { line: line.number, cause: :named(pass) } }
   }
 
-  var next_seeds = Map<List<Length>, Int?>()
+  var next: Int? = book_seed
   for at, line in plan {
     invariant chosen.entries.size
       == plan[..at].sum(done => done.puzzle_count())
         + plan[at..].count(rest => rest.source is :named(_))
 
     :drawn(count) = line.source else continue
-    edit next = next_seeds.get_or_insert(line.lengths, book_seed)
     for _ in 0..count { chosen.draw(line, edit next) }
   }
 

@@ -1,5 +1,6 @@
 import random
 import ./book_plan
+import ./links { Length }
 import ./reader { painted_crossings, painted_links, read_page }
 
 fn seeds(plan: Str, book_seed: Int) -> List<Int> {
@@ -17,8 +18,8 @@ test "a line's puzzles go by false overlaps and then by seed, and repeats are pa
     == [(2, 6), (4, 6), (5, 6), (3, 7), (6, 7), (8, 7)]
 }
 
-test "a line goes on from an earlier one with the same lengths, in any order" {
-  expect seeds("2: 3 2\n1: 2 2 2\n2: 2 3", 2) == [2, 3, 2, 4, 5]
+test "a line goes on after the last seed that was tried, whatever the lengths" {
+  expect seeds("2: 3 2\n1: 2 2 2\n2: 2 3", 2) == [2, 3, 4, 5, 6]
 }
 
 test "one puzzle's answer doesn't point to the next one's, by having its size" {
@@ -27,10 +28,14 @@ test "one puzzle's answer doesn't point to the next one's, by having its size" {
     == 3
 }
 
-test "a named puzzle is settled first, but keeps its place and moves no line's first seed" {
+test "a named puzzle is settled first, but keeps its place" {
   // Seeds 3 and 7 give the same links.
   expect seeds("3: 2 2 2\nrings 2 2 2 --seed 7", 2) == [2, 4, 5, 7]
   expect seeds("rings 2 2 2 --seed 4\n2: 2 2 2", 3) == [4, 5, 3]
+}
+
+test "named puzzles may share a seed, which no line then draws" {
+  expect seeds("2: 3 3\nrings 4 4 --seed 2\nrings 3 3 3 --seed 2\n1: 4 4", 1) == [1, 3, 2, 2, 4]
 }
 
 test "the same links make no repeat if the lengths differ" {
@@ -70,8 +75,8 @@ fn complaint_on_a5(plan: Str, book_seed: Int, with_keys: Bool) -> Text {
 test "a heap that only misses A5 is still chosen, and then the first such one stops an A5 book" {
   set_time_limit(120s)
   plan = "2: 1 1\n\n1: 9\nrings 3 3 3 --seed 2796"
-  expect seeds(plan, 11)[2..] == [11, 2796]
-  expect complaint_on_a5(plan, 11, with_keys: each(false, true))
+  expect seeds(plan, 9)[2..] == [11, 2796]
+  expect complaint_on_a5(plan, 9, with_keys: each(false, true))
     == "line 3: puzzle 3 (rings 9 --seed 11) is too large for A5 paper, though it fits A4 and letter"
 }
 
@@ -103,9 +108,18 @@ test "a line gives up at the 50th seed in a row that it passes over" {
   expect complaint("1: 3", Int.max_value() - 48).starts_with("line 1: ran out of seeds")
 }
 
+test "a named puzzle's seed neither counts toward the 50, nor starts the count again" {
+  last = Int.max_value()
+  plan = "1: 3\nrings 1 1 --seed {last - 20}"
+  expect complaint(plan, last - 50).starts_with("line 1: passed over 50 seeds in a row")
+  expect complaint(plan, last - 49).starts_with("line 1: ran out of seeds")
+}
+
 test "the last seed can be used, but there's none after it" {
   last = Int.max_value()
-  expect seeds("1: 3 3\n1: 3 4", last) == [last, last]
+  expect seeds("1: 3 3\n1: 3 4", last - 1) == [last - 1, last]
+  expect complaint("1: 3 3\n1: 3 4", last).starts_with("line 2: ran out of seeds")
+  expect complaint("1: 3 3\nrings 3 4 --seed {last}", last).starts_with("line 1: ran out of seeds")
   expect complaint("2: 3 3", last)
     == "line 1: ran out of seeds, since 9223372036854775807 is the last"
   expect complaint("1: 3 3\n1: 3 3", last).starts_with("line 2: ran out of seeds")

@@ -225,10 +225,10 @@ test "a book is saved, and its list printed" with scenarios {
       [
         "1. rings 2 3 --seed 1: cut B, false overlaps 4",
         "2. rings 2 3 --seed 2: cut E, false overlaps 4",
-        "3. rings 3 3 3 --seed 2: cut G, false overlaps 9",
+        "3. rings 3 3 3 --seed 5: cut A, false overlaps 8",
         "4. rings 3 3 3 --seed 3: cut C, false overlaps 9",
-        "5. rings 3 3 3 --seed 1: cut G, false overlaps 10",
-        "6. rings 4 4 4 --seed 1: cut H, false overlaps 13",
+        "5. rings 3 3 3 --seed 4: cut A, false overlaps 10",
+        "6. rings 4 4 4 --seed 6: cut G, false overlaps 14",
       ],
     ),
     (
@@ -250,10 +250,10 @@ test "a book is saved, and its list printed" with scenarios {
         "1. rings 2 2 2 --seed 2: cut E, false overlaps 6",
         "2. rings 2 2 2 --seed 4: cut C, false overlaps 6",
         "3. rings 2 2 2 --seed 5: cut D, false overlaps 6",
-        "4. rings 2 3 --seed 2: cut E, false overlaps 4",
-        "5. rings 2 3 --seed 3: cut B, false overlaps 5",
-        "6. rings 2 3 --seed 4: cut B, false overlaps 3",
-        "7. rings 2 3 --seed 5: cut A, false overlaps 4",
+        "4. rings 2 3 --seed 8: cut F, false overlaps 3",
+        "5. rings 2 3 --seed 6: cut F, false overlaps 5",
+        "6. rings 2 3 --seed 9: cut F, false overlaps 4",
+        "7. rings 2 3 --seed 10: cut E, false overlaps 5",
         "8. rings 2 2 2 --seed 7: cut D, false overlaps 6",
       ],
     ),
@@ -266,9 +266,29 @@ test "a book is saved, and its list printed" with scenarios {
         "3. rings 1 1 --seed 6: cut C, false overlaps 1",
       ],
     ),
+    (
+      "1: 3 3 3\n1: 4 4 4\n1: 5 5 5\n",
+      1,
+      [
+        "1. rings 3 3 3 --seed 1: cut G, false overlaps 10",
+        "2. rings 4 4 4 --seed 2: cut F, false overlaps 15",
+        "3. rings 5 5 5 --seed 3: cut D, false overlaps 13",
+      ],
+    ),
+    (
+      "2: 3 3\nrings 4 4 --seed 2\nrings 3 3 3 --seed 2\n1: 4 4\n",
+      1,
+      [
+        "1. rings 3 3 --seed 1: cut G, false overlaps 6",
+        "2. rings 3 3 --seed 3: cut B, false overlaps 6",
+        "3. rings 4 4 --seed 2: cut D, false overlaps 8",
+        "4. rings 3 3 3 --seed 2: cut G, false overlaps 9",
+        "5. rings 4 4 --seed 4: cut G, false overlaps 5",
+      ],
+    ),
   ]
 
-  (plan, seed, lines) = cases[each(0..4)]
+  (plan, seed, lines) = cases[each(0..cases.size)]
   with_tool(() => {
     write_file("plan.txt", plan)
     listed = CommandResult { stdout: "Book seed {seed}\n{lines.join("\n")}\n" }
@@ -290,8 +310,8 @@ test "an A5 book has the list, the heaps and the words of the A4 one" with scena
       [
         "1. rings 2 3 --seed 1: cut B, false overlaps 4",
         "2. rings 2 3 --seed 2: cut E, false overlaps 4",
-        "3. rings 3 3 3 --seed 2: cut G, false overlaps 9",
-        "4. rings 3 3 3 --seed 1: cut G, false overlaps 10",
+        "3. rings 3 3 3 --seed 3: cut C, false overlaps 9",
+        "4. rings 3 3 3 --seed 4: cut A, false overlaps 10",
       ],
     ),
     (
@@ -312,9 +332,9 @@ test "an A5 book has the list, the heaps and the words of the A4 one" with scena
         "1. rings 1 1 --seed 0: cut B, false overlaps 1",
         "2. rings 1 1 --seed 1: cut A, false overlaps 1",
         "3. rings 1 1 --seed 6: cut C, false overlaps 1",
-        "4. rings 4 --seed 0: cut B, false overlaps 2",
-        "5. rings 2 2 --seed 0: cut C, false overlaps 4",
-        "6. rings 2 2 --seed 1: cut A, false overlaps 4",
+        "4. rings 4 --seed 7: cut D, false overlaps 1",
+        "5. rings 2 2 --seed 9: cut E, false overlaps 3",
+        "6. rings 2 2 --seed 8: cut B, false overlaps 4",
       ],
     ),
   ]
@@ -395,7 +415,7 @@ test "a book that's refused prints no list and changes no file" with scenarios {
     ("1: 2 3\n", "{book_command} --paper a6", 2, "--paper has to be one of a4, letter, a5"),
     ("1: 3 3", "3 3 3 --paper a5", 2, "--paper needs --book"),
     ("1: 2 2\n4: 1 1\n", "{book_command} --paper a5", 1, "line 2: passed over 50 seeds"),
-    ("1: 1 1\n1: 10 10", "{book_command} --paper a5", 1, "line 2: puzzle 2 (rings 10 10 --seed 0)"),
+    ("1: 1 1\n1: 10 10", "{book_command} --paper a5", 1, "line 2: puzzle 2 (rings 10 10 --seed 1)"),
     ("rings 6 6 6 --seed 3", "{book_command} --paper a5", 1, "line 1: the key to puzzle 1"),
     ("2: 2 3\n", "--book plan.txt -o book.html -k nodir/keys.html --paper a5", 3, "nodir"),
     ("1: 3 3", "3 3 -o book.html --paper a4", 2, "--paper needs --book"),
@@ -453,6 +473,9 @@ test "--help shows a plan that works" with scenarios {
   })
 }
 
+const pinned_plan =
+  "rings 1 1 --seed 1\nrings 6 2 --seed 1\nrings 3 3 3 --seed 1\nrings 30 --seed 9\n"
+
 // The digests are of files that were saved before there was a third paper.
 test "single pages, and books on A4 and letter, keep every byte" with scenarios {
   set_time_limit(120s)
@@ -463,7 +486,7 @@ test "single pages, and books on A4 and letter, keep every byte" with scenarios 
   )
 
   with_tool(() => {
-    write_file("plan.txt", "1: 1 1\nrings 6 2 --seed 1\n1: 3 3 3\nrings 30 --seed 9\n")
+    write_file("plan.txt", pinned_plan)
     expect run_command("{arguments} --seed 1 --out puzzles --key keys").exit_code == 0
     both = ["puzzles", "keys"].map(name => read_file(name) else panic("it wasn't saved")).join("")
     expect codec.hex(sha256.sha256(both)).first_bytes(16) == digest
