@@ -38,6 +38,12 @@ test "named puzzles may share a seed, which no line then draws" {
   expect seeds("2: 3 3\nrings 4 4 --seed 2\nrings 3 3 3 --seed 2\n1: 4 4", 1) == [1, 3, 2, 2, 4]
 }
 
+test "a line passes over a puzzle that its outlines alone would solve" {
+  (lengths, seed) = each(("1 1 1 1", 9), ("3 3 3", 395), ("3 3 3 3", 1))
+  expect seeds("1: {lengths}", seed) != [seed]
+  expect seeds("rings {lengths} --seed {seed}", 0) == [seed]
+}
+
 test "the same links make no repeat if the lengths differ" {
   [a, b] =
     choose(book_plan.read("rings 1 3 --seed 0\nrings 1 1 2 --seed 4"), 0) else panic("not two")
