@@ -1,5 +1,6 @@
 import random
 import ./book_plan
+import ./guesser
 import ./links { Length }
 import ./reader { painted_crossings, painted_links, read_page }
 
@@ -132,17 +133,22 @@ test "the last seed can be used, but there's none after it" {
 }
 
 // A slow model of the rules, which judges each puzzle by the picture on its own page. Its heaps are
-// small enough for any paper.
+// small enough for any paper, and for the rule about outlines.
 
 data Seen { lengths: List<Length>, seed: Int, links: List<List<Int>>, false_overlaps: Int }
 
 // Asks for the puzzle of the seed `named`, or if that's none, for `count` drawn ones.
 data Wish { lengths: List<Length>, count: Int, named: Int? }
 
-// Returns none if the seed gives no puzzle, or a repeat of one that's in `lines`.
-fn look_at(lengths: [Length], seed: Int, lines: [List<Seen>]) -> Seen? {
+// Returns none if the seed gives no puzzle, a repeat of one that's in `lines`, or a giveaway that
+// wasn't named.
+fn look_at(wish: Wish, seed: Int, lines: [List<Seen>]) -> Seen? {
+  lengths = wish.lengths
   made = maker.make(lengths, seed) catch _ { return none }
   rings = read_page(pages.puzzle_page(made, "")).groups[0].rings
+  suspects = guesser.suspects(rings.map(ring => ring.circle), lengths)
+  if wish.named is none and suspects.size == 1 { return none }
+
   painted = painted_links(rings)
   links = List.filled_by(rings.size, ring => painted.partners_of(ring).sorted())
   if lines.any(line => line.any(seen => seen.lengths == lengths.sorted() and seen.links == links)) {
@@ -159,7 +165,7 @@ fn model(wishes: [Wish], book_seed: Int) -> List<Seen> {
   var lines = List.filled(wishes.size, List<Seen>()), tried = 0
   for at, wish in wishes {
     seed = wish.named else continue
-    seen = look_at(wish.lengths, seed, lines) else fail ModelStuck { line: at + 1 }
+    seen = look_at(wish, seed, lines) else fail ModelStuck { line: at + 1 }
     lines[at].push(seen)
   }
 
@@ -171,7 +177,7 @@ fn model(wishes: [Wish], book_seed: Int) -> List<Seen> {
       if wishes.any(other => other.named == seed) { continue }
 
       in_a_row += 1
-      if look_at(wish.lengths, seed, lines) is some(seen) {
+      if look_at(wish, seed, lines) is some(seen) {
         lines[at].push(seen)
         in_a_row = 0
       }
@@ -222,4 +228,13 @@ test "a line may pass over more than 50 seeds, if they aren't in a row" {
   expect chosen.any(seed => seed > 100)
   expect chosen
     == model([Wish { lengths: [1, 3], count: 50, named: none }], 0).map(seen => seen.seed)
+}
+
+test "so is a book of four chains, where giveaways are common" {
+  set_time_limit(120s)
+  chosen = choose(book_plan.read("4: 1 1 1 1\n4: 1 1 2 2\n4: 2 2 2 2"), 8)
+  kinds: List<List<Length>> = [[1, 1, 1, 1], [1, 1, 2, 2], [2, 2, 2, 2]]
+  expect chosen.map(entry => entry.seed)
+    == model(kinds.map(lengths => Wish { lengths, count: 4, named: none }), 8)
+      .map(seen => seen.seed)
 }

@@ -3,6 +3,7 @@ import codec
 import file_details
 import sha256
 import server/scenarios { CommandResult, main_host, read_file, run_command, write_file }
+import ./guesser
 import ./reader { Drawn, between, read_page, read_rings }
 
 fn with_tool(scene: fn()) { scenarios.run(main, autostart: false, scene) }
@@ -61,6 +62,20 @@ test "both files are replaced, by the puzzle that was asked for and by its own k
 
 test "without a seed, runs give different puzzles" with scenarios {
   with_tool(() => { expect run_command("") != run_command("") })
+}
+
+test "without a seed, a puzzle's outlines leave at least two suspects" with scenarios {
+  set_time_limit(120s)
+  cases: List<List<Length>> = [[1, 1, 1, 1], [1, 1, 2, 3], [2, 2, 2, 2]]
+  lengths = cases[each(0..3)]
+  with_tool(() => {
+    for _ in 0..20 {
+      page = run_command(lengths.map(length => "{length}").join(" ")).stdout
+      rings = read_page(page).groups[0].rings.map(ring => ring.circle)
+      expect guesser.suspects(rings, lengths).size >= 2
+      expect run_command(between(page, ">rings ", "<") else panic("no footnote")).stdout == page
+    }
+  })
 }
 
 test "the key never takes the puzzle's place" with scenarios {
