@@ -13,8 +13,9 @@
 4. I can read every crossing. No three ropes meet at one spot, no two graze each other, and no
    letter hides a crossing.
 5. The picture shows the same overs and unders that the answer was worked out from.
-6. I can't solve it from the outlines alone. Some rings only lie on each other, and the heap would
-   still look like one piece with the right ring gone.
+6. Some rings only lie on each other, and the heap would still look like one piece with the right
+   ring gone. With at most four chains, none longer than 6, a puzzle whose seed I didn't name has
+   at least two suspects, as README.md defines them.
 7. The key names exactly the other cuts that leave the right numbers of rings, and is right about
    each one's fork or loop.
 8. A seed gives the same heap, letters and answer as it did, so I can still get the key for a puzzle
@@ -39,6 +40,7 @@
 - The heap is one piece before the cut, so the cut releases every chain.
 - With many chains the answer may be easy to guess. Such a request is still made, and README.md has
   the only warning.
+- Without `--seed`, a giveaway is replaced by the puzzle of another random seed, and nothing is said.
 - A chain is a plain line of rings, with no fork and no loop, and every puzzle's page says so.
 - Another cut may leave pieces of the right sizes that aren't all chains. The key gives each such
   ring a sentence, in the order of their letters. It says "a loop" if any piece has one, and

@@ -22,6 +22,14 @@ Two to four chains of two to six rings suit a printed page, and take a tenth of 
 One chain of 400 takes 4 s, and twenty of 20 usually take 5 to 10 s. With five chains or more, the
 answer is usually the most central ring, and with nine or more it's usually the largest too.
 
+Some puzzles can be solved from their outlines alone. A ring is a *suspect* if all the others can be
+split into lines of the requested lengths, where each ring overlaps the next in its line, and some
+ring of each line overlaps the suspect. Rings overlap if their ropes cross, linked or not. A puzzle
+with just one suspect is a *giveaway*. That's rare with three chains, but about one seed in six of
+`2 2 2 2` or `3 3 3 3` gives one. For at most four chains, none longer than 6, a run without `--seed`
+never makes a giveaway, and a book never draws one. Larger requests aren't checked, and nor is a
+puzzle whose seed you name.
+
 It exits with 1 if it has no puzzle, 2 for a wrong command line, and 3 if it can't write a page.
 If it refuses, or either page's folder is missing, its name is a folder or writing there isn't
 allowed, it prints no page and changes no file. A failure that only shows partway, such as a full
@@ -44,9 +52,9 @@ The plan is a text file of 1 to 100 puzzles. Each has lengths that add up to at 
 Named puzzles are settled first. Then the first drawing line tries the book's seed (random if it
 isn't given), the next number, and so on, and each later line goes on after the last seed tried. A
 line skips any seed that a named puzzle has. It passes over a seed that gives no puzzle, a repeat
-(the same lengths, and the same links between the same letters), or a heap too large for A4 or letter
-paper. The book follows the plan, and a line's puzzles go by false overlaps, fewest first, and then
-by seed. Once the files are saved, it prints their list:
+(the same lengths, and the same links between the same letters), a giveaway (within the limits above),
+or a heap too large for A4 or letter paper. The book follows the plan, and a line's puzzles go by
+false overlaps, fewest first, and then by seed. Once the files are saved, it prints their list:
 
     Book seed 1
     1. rings 2 3 --seed 1: cut B, false overlaps 4
@@ -71,11 +79,11 @@ is too large. Many chains take more room than long ones. On A4 and letter, going
 A hundred puzzles of `3 3 3` take 7 s, of `10 10 10` 30 s, and of `6 6 6 6 6` 70 s. Tiny puzzles run
 out: `1 1` has only three.
 
-It exits with 1 if a named puzzle would be passed over, a line passes over 50 seeds in a row or
-runs out of them, or a page is too large for A5. It exits with 2 for a bad plan or command line, as
-when any two of the plan, the files and the list lead to one place, and with 3 if it can't write a
-file or the list. A line that's at fault is named. A refused run prints no list and changes no file,
-and a failure partway can leave what it does for one puzzle.
+It exits with 1 if a named seed gives no puzzle, a repeat or too large a heap, if a line passes over
+50 seeds in a row or runs out of them, or if a page is too large for A5. It exits with 2 for a bad
+plan or command line, as when any two of the plan, the files and the list lead to one place, and with
+3 if it can't write a file or the list. A line that's at fault is named. A refused run prints no list
+and changes no file, and a failure partway can leave what it does for one puzzle.
 
 ### On A5
 `--paper a5` makes the same book on upright sheets of 148 by 210 mm, in plain order. It has the same
@@ -100,9 +108,9 @@ print the keys on A4. Of 3,000 seeds of `3 3 3`, two were too large. Going by 40
 ## How it works
 It plans the links (src/plan.stet), places the circles (layout), shakes them into a close heap
 (decoys), and chooses the overs and unders (maker). None of that is trusted: src/puzzle.stet judges
-the finished heap, and only a heap that it accepts can be put on a page. For a book,
-src/book_plan.stet reads the plan, choice picks the puzzles, paper sizes each heap, and book writes
-the files and the list.
+the finished heap, and only a heap that it accepts can be put on a page. src/outlines.stet looks
+for giveaways. For a book, src/book_plan.stet reads the plan, choice picks the puzzles, paper sizes
+each heap, and book writes the files and the list.
 
 ## How sure it is
 **Checked on every run.** The search isn't proved, so each heap is checked before it's drawn. It's
@@ -119,8 +127,11 @@ proved that any heap that passes keeps these rules (the lemmas at the end of src
   the ropes that cross it. These are measured from the middle of a rope that's 12 pixels wide, and
   a book scales them with the rope.
 - At least one pair of rings overlaps without being linked, and the heap still looks like one piece
-  without the answer. Even so, the outlines alone can give the answer away. That's rare with three
-  chains, but happens in about one puzzle in six of `2 2 2 2` or `3 3 3 3`.
+  without the answer.
+
+With at most four chains, none longer than 6, a puzzle whose seed you didn't name has at least two
+suspects. That search isn't proved either, so the lines that it finds are checked on every run, and
+it's proved that no such puzzle is chosen without them.
 
 **Also proved.**
 - The other cuts that are found for the key are just those that leave pieces of the requested sizes.
@@ -158,11 +169,13 @@ proved that any heap that passes keeps these rules (the lemmas at the end of src
 - The key. It shows the same heap, names and highlights the ring that solves it, and draws each
   freed chain with just its neighbors linked, in an order that lifts off. It names the same other
   cuts, in the same order, as a slow model finds by counting rings in the puzzle's picture.
+- That only true giveaways are passed over. A slow model finds the same suspects, in heaps of up to
+  13 rings.
 - That a seed keeps its heap, letters and answer, for five seeds.
 - That pictures and text stay on the page and clear of each other, for heaps of up to 93 rings. The
   tests read the SVG themselves and estimate the width of text, with no real renderer.
 - Which puzzles a book has, and their order. A slow model that reads the pictures chooses the same
-  for 41 plans of small puzzles. Each page, key and line of a book is compared with what its command
+  for 42 plans of small puzzles. Each page, key and line of a book is compared with what its command
   gives alone, and the puzzles' file is searched for answers.
 - That a book's pages keep all that the single ones have, with nothing cut off or overprinted, and
   ropes of the right width. test/print.py also prints a book from Chromium on each paper, and

@@ -1,6 +1,7 @@
 // Chooses a book's puzzles, and puts them in order.
 import ./book_plan { Line }
 import ./maker { Refusal }
+import ./outlines
 import ./pages
 import ./paper { Paper }
 import ./puzzle { Puzzle }
@@ -23,11 +24,12 @@ pub type Entry {
   claim maker.make(@made.lengths, @seed) returns alone and identical(alone, @made)
   claim @links == pages.lettered_links(@made)
   claim if @line.source is :named(named) { @seed == named }
+  claim if @line.source is :drawn(_) { outlines.keeps_its_secret(@made) }
 
 pub fn Entry.command(self) -> Text { wording.command(@made.lengths, @seed) }
 
 // Why a seed is passed over.
-pub type Pass = no_puzzle(Refusal) | repeat | too_large
+pub type Pass = no_puzzle(Refusal) | repeat | giveaway | too_large
 
 pub type Cause =
   | named(Pass)
@@ -42,6 +44,7 @@ fn Pass.message(self) -> Text {
   match self {
     :no_puzzle(refusal) => "no puzzle ({refusal.message})"
     :repeat => "a repeat of a puzzle that's already chosen"
+    :giveaway => "a puzzle that its outlines give away"
     :too_large => "a heap too large for A4 or letter paper"
   }
 }
@@ -113,6 +116,8 @@ fn Chosen.add(edit self, line: Line, seed: Int) {
   claim @entries.size == (old @entries).size + if succeeds { 1 } else { 0 }
 
   made = maker.make(line.lengths, seed) catch refusal { fail Pass.no_puzzle(refusal) }
+  if line.source is :drawn(_) and outlines.is_giveaway(made) { fail Pass.giveaway }
+
   entry = Entry {
     made,
     seed,

@@ -115,6 +115,13 @@ test "a line gives up at the 50th seed in a row that it passes over" {
   expect complaint("1: 3", Int.max_value() - 48).starts_with("line 1: ran out of seeds")
 }
 
+test "a giveaway counts toward the 50, as a repeat does" {
+  set_time_limit(120s)
+  message = complaint("6: 1 1 1 1", 8)
+  expect message.starts_with("line 1: passed over 50 seeds in a row")
+  expect message.contains("gave a puzzle that its outlines give away")
+}
+
 test "a named puzzle's seed neither counts toward the 50, nor starts the count again" {
   last = Int.max_value()
   plan = "1: 3\nrings 1 1 --seed {last - 20}"

@@ -8,8 +8,10 @@ import ./book_plan
 import ./choice
 import ./links { Length }
 import ./maker
+import ./outlines
 import ./pages
 import ./paper { Paper }
+import ./puzzle { Puzzle }
 import ./request
 import ./wording
 
@@ -77,10 +79,30 @@ fn check_can_save(path: Path) {
 
 fn refuse(message: LogLine) -> u8 { cli.report(cli.invalid("rings", message)) }
 
-fn make_one(words: [Text], seed: Int, out: Path?, key: Path?) -> u8 {
+// Returns the puzzle of the seed that's named, or else of a random one, and that seed.
+fn choose_one(lengths: [Length], named: Int?) -> (Puzzle, Int) {
+  proved require 1 <= lengths.size <= 20 and lengths.sum() <= 400
+  claim if succeeds {
+    maker.make(lengths, result.1) returns alone and identical(alone, result.0)
+  }
+
+  claim if succeeds {
+    if named is some(seed) { result.1 == seed } else { outlines.keeps_its_secret(result.0) }
+  }
+
+  loop {
+    seed = named else Random.below(random_seeds)
+    made = maker.make(lengths, seed)
+    if named is not none or not outlines.is_giveaway(made) { return (made, seed) }
+  }
+}
+
+fn make_one(words: [Text], named: Int?, out: Path?, key: Path?) -> u8 {
   wanted = request.read_lengths(words) catch problem { return refuse(problem.message) }
   lengths = if wanted.is_empty() { usual_lengths } else { wanted }
-  made = maker.make(lengths, seed) catch refusal { return io.report(1, "rings: {refusal.message}") }
+  (made, seed) = choose_one(lengths, named) catch refusal {
+    return io.report(1, "rings: {refusal.message}")
+  }
 
   command = wording.command(made.lengths, seed)
   save(
@@ -152,14 +174,14 @@ fn make_book(plan: Path, seed: Int, stock: Paper, out: Path, key: Path?) -> u8 {
 
 fn main() -> u8 {
   options = cli.read<Options>("rings") catch e { return cli.report(e) }
-  seed = options.seed else Random.below(random_seeds)
   (out, key) = (options.out?.path(), options.key?.path())
   plan = options.book?.path() else {
     if options.paper is not none { return refuse("--paper needs --book") }
-    return make_one(options.lengths, seed, out, key)
+    return make_one(options.lengths, options.seed, out, key)
   }
 
   if not options.lengths.is_empty() { return refuse("with --book, the lengths go in the plan") }
   book_path = out else return refuse("--book needs --out")
+  seed = options.seed else Random.below(random_seeds)
   make_book(plan, seed, options.paper else :a4, book_path, key)
 }

@@ -78,6 +78,13 @@ test "without a seed, a puzzle's outlines leave at least two suspects" with scen
   })
 }
 
+test "a giveaway is still made if its seed is named" with scenarios {
+  with_tool(() => {
+    expect run_command("1 1 1 1 --seed 9").stdout
+      == pages.puzzle_page(maker.make([1, 1, 1, 1], 9), "rings 1 1 1 1 --seed 9")
+  })
+}
+
 test "the key never takes the puzzle's place" with scenarios {
   with_tool(() => {
     expect run_command("-s 1 -o both.svg -k ./both.svg").exit_code == 2
@@ -299,6 +306,40 @@ test "a book is saved, and its list printed" with scenarios {
         "3. rings 4 4 --seed 2: cut D, false overlaps 8",
         "4. rings 3 3 3 --seed 2: cut G, false overlaps 9",
         "5. rings 4 4 --seed 4: cut G, false overlaps 5",
+      ],
+    ),
+    (
+      "3: 3 3 3 3\n",
+      1,
+      [
+        "1. rings 3 3 3 3 --seed 2: cut I, false overlaps 13",
+        "2. rings 3 3 3 3 --seed 4: cut H, false overlaps 13",
+        "3. rings 3 3 3 3 --seed 6: cut I, false overlaps 13",
+      ],
+    ),
+    (
+      "2: 1 1 1 1\n",
+      8,
+      [
+        "1. rings 1 1 1 1 --seed 8: cut C, false overlaps 4",
+        "2. rings 1 1 1 1 --seed 13: cut D, false overlaps 4",
+      ],
+    ),
+    (
+      "2: 3 3 3\nrings 3 3 3 3 --seed 1\n",
+      395,
+      [
+        "1. rings 3 3 3 --seed 397: cut F, false overlaps 8",
+        "2. rings 3 3 3 --seed 396: cut B, false overlaps 11",
+        "3. rings 3 3 3 3 --seed 1: cut F, false overlaps 14",
+      ],
+    ),
+    (
+      "2: 2 2 2 2 2\n",
+      4,
+      [
+        "1. rings 2 2 2 2 2 --seed 4: cut G, false overlaps 12",
+        "2. rings 2 2 2 2 2 --seed 5: cut E, false overlaps 12",
       ],
     ),
   ]
