@@ -297,6 +297,22 @@ test "the puzzle says what a chain is, and the key why a cut with the right numb
 
 fn rope_millimeters(group: Group, page: Page) -> F64 { 12.0 * group.scale * page.zoom }
 
+fn expect_letters_of_6_points(page: Page) {
+  for group in page.groups {
+    for area in group.rings.filter_map(ring => ring.lettering) {
+      expect (area.high.y - area.low.y) * group.scale * page.zoom * 72.0 / 25.4 >= 6.0
+    }
+  }
+}
+
+test "the rings' letters can be read in an A5 key, and past Z on A4" {
+  small_key = key_on_paper(maker.make([5, 5, 5], 1), "", 1, :a5)
+  large = maker.make([6, 6, 6, 6, 6], 1)
+  for svg in [small_key, puzzle_on_paper(large, "", 1, :a4), key_on_paper(large, "", 1, :a4)] {
+    expect_letters_of_6_points(read_page((svg else panic("it doesn't fit")).text()))
+  }
+}
+
 // Each size of text on A4, and what it becomes on A5.
 const sizes_on_a5: List<(F64, F64)> = [
   (44.0, 25.0),
