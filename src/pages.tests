@@ -38,9 +38,11 @@ fn expect_readable(drawn: [Drawn]) {
     expect circles.count(circle => circle.distance_to(crossing.at) < 31.5) == 2
   }
 
-  // Each letter sits on its own rope, and its disc touches no other rope and no other letter.
+  // Each letter fits on its disc, which sits on its own rope and touches no other rope or disc.
   tags = drawn.map(ring => ring.tag else panic("a ring has no letter"))
   for at, tag in tags {
+    area = drawn[at].lettering else panic("a ring has no letter")
+    expect (area.low - tag.center).abs().max((area.high - tag.center).abs()).length() < tag.radius
     expect circles[at].distance_to(tag.center) < 0.5
     expect circles.count(circle => circle.distance_to(tag.center) < tag.radius + 12.0) == 1
     expect tags[..at].all(other => (other.center - tag.center).length() > other.radius + tag.radius)
@@ -359,6 +361,8 @@ fn expect_printable(svg: Html, alone: Str, heading: Str, stock: Paper, thinnest:
   expect page.groups.map(group => group.rings.map(ring => (ring.letter, ring.color)))
     == single.groups.map(group => group.rings.map(ring => (ring.letter, ring.color)))
   expect_nothing_collides(page)
+  expect_readable(page.groups[0].rings)
+  expect_letters_of_6_points(page)
   expect page.lines.min_by(line => line.area.low.y)?.text == heading
 
   (width, height) = size_in_millimeters(stock)
@@ -427,6 +431,13 @@ test "so does one on A5" {
 
   (lengths, seed) = cases[each(0..8)]
   expect expect_printable_if_it_fits(lengths, seed, :a5)
+}
+
+test "so does one whose letters lie as close together as they can" {
+  set_time_limit(120s)
+  cases: List<(List<Length>, Int)> = [([15, 15], 159), ([10, 10, 10], 169), ([30], 133)]
+  (lengths, seed) = cases[each(0..3)]
+  expect expect_printable_if_it_fits(lengths, seed, each(Paper.a4, Paper.letter))
 }
 
 test "on A5, what a chain is takes two even lines" {

@@ -26,8 +26,8 @@ def sheets(pdf):
 
 
 def measure(commands):
-    """Returns the points where ropes and text are drawn, each ring's width of rope, and the sizes of
-    the text outside the pictures, in points."""
+    """Returns the points where ropes and text are drawn, each ring's width of rope, the sizes of the
+    text outside the pictures, and those of the rings' letters, in points."""
     state, saved, points, ropes = (MILLIMETERS_PER_POINT, MILLIMETERS_PER_POINT, 0, 0), [], [], []
     texts = []
     for *words, operator in filter(None, map(str.split, commands.splitlines())):
@@ -45,9 +45,10 @@ def measure(commands):
         elif operator == "S":  # Only ropes have lines, and a rope is 12 of its picture's units wide.
             ropes.append(12 * x_scale)
         elif operator == "Tf":
-            texts.append(((left, bottom), float(words[-1]) * x_scale / MILLIMETERS_PER_POINT))
+            texts.append(((left, bottom), float(words[-1]) * abs(y_scale) / MILLIMETERS_PER_POINT))
     # A ring's letter is placed from its picture's corner, and the rest from the heading's.
-    return points, ropes, {size for corner, size in texts if corner == texts[0][0]}
+    outside = {size for corner, size in texts if corner == texts[0][0]}
+    return points, ropes, outside, {size for corner, size in texts if corner != texts[0][0]}
 
 
 for paper, paper_size, plan in [
@@ -71,10 +72,11 @@ for paper, paper_size, plan in [
         for number, ((width, height), commands) in enumerate(printed, 1):
             where = f"{name} on {paper}, sheet {number}"
             assert abs(width - paper_size[0]) < 0.2 and abs(height - paper_size[1]) < 0.2, where
-            points, ropes, sizes = measure(commands)
+            points, ropes, sizes, letters = measure(commands)
             margin = min(min(x, y, width - x, height - y) for x, y in points)
             assert margin >= 12, f"{where}: a margin of {margin} mm"
             assert thinnest <= min(ropes) and max(ropes) <= 3, f"{where}: ropes of {set(ropes)} mm"
+            assert min(letters) >= 6, f"{where}: letters of {letters} pt"
             sizes_in_book |= sizes
 
     assert len(sizes_in_book) == 5, f"{paper}: text of {sizes_in_book} pt"
