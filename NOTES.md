@@ -34,6 +34,8 @@
 15. An A5 page has all that it has on A4. Its body text is at least 9 pt, and its captions and foot
     at least 6 pt. Headings and body text are the same size throughout a book.
 16. No drawn puzzle shares its seed with another puzzle in its book.
+17. In a book, every ring's letter prints at 6 pt or more, on every paper, in puzzles, keys and freed
+    chains. No letter touches another, and no heap is refused or passed over for its letters.
 
 ## Other rules
 - The cut ring is thrown away, so three chains of 3 come from a heap of 10 rings.
@@ -74,6 +76,8 @@
   first such page, its command and its line of the plan.
 - A rope's width is measured between the middles of its two outlines. A key's ropes are at most 3 mm
   too. The freed chains' are at least 1.2 mm, and the legend's at least 1.5 mm.
+- In a book, a letter that would be under 6 pt grows to just over that, and so does its disc if need
+  be. A pair such as AB that's very near another letter keeps that height, but is set narrower.
 - A book's pages have no background tint.
 - The places and the plan are checked before the search, and whether the files can be saved after
   it. Two names for one new file are only found out then too.

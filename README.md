@@ -67,7 +67,8 @@ alike in place and size, even if their lengths differ, so a reader who solves on
 Print the files from a browser, at 100% and with its default margins. Each puzzle or key takes one
 sheet, and stays 12 mm from the edges. `--paper` is `a4` (the default), `letter` or `a5`. Ropes are
 1.5 to 3 mm wide in a puzzle's heap, and at least 1.2 mm in a key's. A heap that needs thinner ones
-is too large. Many chains take more room than long ones. On A4 and letter, going by 40 seeds each:
+is too large. The rings' letters are at least 6 pt on every paper. Many chains take more room than
+long ones. On A4 and letter, going by 40 seeds each:
 
 | Seeds that fit | Lengths |
 |-|-|
@@ -177,13 +178,14 @@ it's proved that no such puzzle is chosen without them.
 - Which puzzles a book has, and their order. A slow model that reads the pictures chooses the same
   for 42 plans of small puzzles. Each page, key and line of a book is compared with what its command
   gives alone, and the puzzles' file is searched for answers.
-- That a book's pages keep all that the single ones have, with nothing cut off or overprinted, and
-  ropes of the right width. test/print.py also prints a book from Chromium on each paper, and
-  measures its sheets, ropes, margins and sizes of text, though not where a line of text ends. No
-  other browser has been tried.
+- That a book's pages keep all that the single ones have, with nothing cut off or overprinted,
+  ropes of the right width, and letters of 6 pt that touch no crossing or other letter.
+  test/print.py also prints a book from Chromium on each paper, and measures its sheets, ropes,
+  margins and sizes of text and letters, though not where a line of text ends. No other browser has
+  been tried.
 - That an A5 book has the A4 one's list, heaps and words, and is refused if a page doesn't fit. The
-  code that chooses the puzzles isn't told the paper. One book on A4 and on letter, and one single
-  puzzle, are pinned byte for byte.
+  code that chooses the puzzles isn't told the paper. One book on A4 and on letter, and two single
+  puzzles, are pinned byte for byte.
 - That the search finds a puzzle, for up to 16 chains and two requests of 20, and a layout for up
   to 20.
 - That with three chains of three, the answer is seldom the busiest, largest or most central ring.

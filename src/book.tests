@@ -29,9 +29,9 @@ test "puzzle N, key N and line N are all of the puzzle that their command gives 
     key_alone = read_page(pages.key_page(made, command))
 
     expect page.words() == "Puzzle {index + 1} {alone.words()}"
-    expect page.groups[0].rings == alone.groups[0].rings
+    expect page.heap() == alone.heap()
     expect key.words() == "Key to Puzzle {index + 1} {key_alone.words()}"
-    expect key.groups[0].rings == key_alone.groups[0].rings
+    expect key.heap() == key_alone.heap()
     answer = key_alone.lines[0].text.trim_prefix("Cut Ring ")
     expect list[index + 1].starts_with("{index + 1}. {command}: cut {answer}, ")
   }

@@ -234,7 +234,7 @@ fn sheets_in(name: Str) -> Int { (read_file(name) else "").count("<svg") }
 fn contents(name: Str) -> List<(Text, List<Drawn>)> {
   (read_file(name) else panic("it wasn't saved")).split_text("<section>").list()[1..].map(svg => {
     page = read_page(svg)
-    (page.words(), page.groups[0].rings)
+    (page.words(), page.heap())
   })
 }
 
@@ -529,16 +529,16 @@ test "--help shows a plan that works" with scenarios {
   })
 }
 
-const pinned_plan =
-  "rings 1 1 --seed 1\nrings 6 2 --seed 1\nrings 3 3 3 --seed 1\nrings 30 --seed 9\n"
+const pinned_plan = "rings 1 1 --seed 1\nrings 6 2 --seed 1\nrings 3 3 3 --seed 1\n"
 
-// The digests are of files that were saved before there was a third paper.
-test "single pages, and books on A4 and letter, keep every byte" with scenarios {
+// The digests are of files that earlier versions saved.
+test "single pages, and books of small heaps on A4 and letter, keep every byte" with scenarios {
   set_time_limit(120s)
   (arguments, digest) = each(
     ("2 6", "66784cd114adec47"),
-    ("--book plan.txt", "09e0e66034fce72c"),
-    ("--book plan.txt --paper letter", "1bf88da2fc05fc8c"),
+    ("30", "9ab7888a38ce5184"),
+    ("--book plan.txt", "9b0f652c2a514f7b"),
+    ("--book plan.txt --paper letter", "fd3317b6b8baa5fb"),
   )
 
   with_tool(() => {

@@ -41,8 +41,7 @@ fn expect_readable(drawn: [Drawn]) {
   // Each letter fits on its disc, which sits on its own rope and touches no other rope or disc.
   tags = drawn.map(ring => ring.tag else panic("a ring has no letter"))
   for at, tag in tags {
-    area = drawn[at].lettering else panic("a ring has no letter")
-    expect (area.low - tag.center).abs().max((area.high - tag.center).abs()).length() < tag.radius
+    expect drawn[at].holds_its_letter()
     expect circles[at].distance_to(tag.center) < 0.5
     expect circles.count(circle => circle.distance_to(tag.center) < tag.radius + 12.0) == 1
     expect tags[..at].all(other => (other.center - tag.center).length() > other.radius + tag.radius)
@@ -356,7 +355,7 @@ fn expect_printable(svg: Html, alone: Str, heading: Str, stock: Paper, thinnest:
       == [28.0] + single.lines.map(line => line.font_size)
   }
 
-  expect page.groups[0].rings == single.groups[0].rings
+  expect page.heap() == single.heap()
   expect page.groups[0].glows == single.groups[0].glows
   expect page.groups.map(group => group.rings.map(ring => (ring.letter, ring.color)))
     == single.groups.map(group => group.rings.map(ring => (ring.letter, ring.color)))

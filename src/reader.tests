@@ -79,7 +79,9 @@ fn read_line(element: Str) -> Line {
   text = (between(element, ">", "<") else panic("no text")).replace("&#39;", "'")
   size = attribute(element, "font-size")
   base = vec2(attribute(element, "x"), attribute(element, "y"))
-  half = F64(text.size) * size * character_width / 2.0
+  is_narrowed = element.contains(`lengthAdjust="spacingAndGlyphs"`)
+  natural = F64(text.size) * size * character_width
+  half = (if is_narrowed { attribute(element, "textLength") } else { natural }) / 2.0
   Line {
     text,
     font_size: size,
@@ -122,6 +124,15 @@ fn read_group(outer: Str, inner: Str) -> Group {
 
 // All of the page's text, as if it were on one line.
 pub fn Page.words(self) -> Text { @lines.map(line => line.text).join(" ") }
+
+// The page's heap, without the sizes of its letters and their discs, which depend on the paper.
+pub fn Page.heap(self) -> List<Drawn> {
+  @groups[0].rings.map(ring => Drawn {
+    ..ring,
+    lettering: none,
+    tag: ring.tag.map(tag => Circle { ..tag, radius: 0.0 }),
+  })
+}
 
 pub fn Area.holds(self, other: Area) -> Bool {
   @low.min(other.low) == @low and @high.max(other.high) == @high
@@ -188,6 +199,16 @@ fn arc_points(from: Point, to: Point, radius: F64, is_clockwise: Bool) -> List<P
   middle = from.mix(to, 0.5)
     + chord.perpendicular().normalize_or_zero() * if is_clockwise { -bulge } else { bulge }
   arc_points(from, middle, radius, is_clockwise) + arc_points(middle, to, radius, is_clockwise)
+}
+
+// Whether the letter is on the white of its disc, inside the rim. Capitals stand on the baseline,
+// and are 0.72 of their font's size. A fifth of a unit is allowed for the rounding in the SVG.
+pub fn Drawn.holds_its_letter(self) -> Bool {
+  (some(area), some(disc)) = (@lettering, @tag) else panic("a ring has no letter")
+  size = area.high.y - area.low.y
+  baseline = area.high.y - 0.2 * size
+  corners = [vec2(area.low.x, baseline - 0.72 * size), vec2(area.high.x, baseline)]
+  corners.all(corner => (corner - disc.center).length() < disc.radius - 2.0 + 0.2)
 }
 
 // Whether the ring's rope is painted at this point.

@@ -14,7 +14,15 @@ const gap = 3.5
 // The distance between the slanted lines that show the rope's twist.
 const twist_pitch = 9.0
 
-const tag_radius = 14
+// A letter is written on a white disc with a colored rim. The radius is to the outside of the rim.
+const usual_tag_radius = 14.0
+const tag_rim = 2.0
+
+// As shares of the font's size: how tall a capital is, how wide a W is, and how wide A to E are,
+// which are all that a book's letters have past Z.
+const capital_height = 0.72
+const widest_capital = 0.95
+const usual_capital = 0.72
 
 // How one of a pile's rings is shown.
 pub data Look { ring: Int, color: Text, letter: Text? = none, glows: Bool = false }
@@ -25,15 +33,18 @@ data Span { from: F64, to: F64 }
 // A length of rope. Its ends are slanted, to follow the ropes that it passes under.
 data Stretch { outer: Span, inner: Span }
 
-// Draws the rings in the order of `looks`.
-pub fn draw(pile: Pile, looks: [Look]) -> Html {
+// Draws the rings in the order of `looks`, with no letter in a font smaller than `smallest_letter`.
+pub fn draw(pile: Pile, looks: [Look], smallest_letter: F64 = 0.0) -> Html {
   crossings = pile.crossings()
+  spots =
+    pile.rings.map(ring => legible.label_spot(ring, pile.rings) else panic("the pile is legible"))
   glows = looks.filter(look => look.glows).map(look => glow(pile.rings[look.ring]))
   Html.join(
     glows + looks.map(look => {
       ring = pile.rings[look.ring]
       unders = crossings.filter(crossing => crossing.under == look.ring)
-      draw_ring(ring, stretches_in_view(ring, unders, pile.rings), look, pile.rings)
+      label = tag(look, spots, smallest_letter)
+      draw_ring(ring, stretches_in_view(ring, unders, pile.rings), look.color, label)
     })
   )
 }
@@ -80,7 +91,7 @@ fn hidden_span(line: Circle, over: Circle, at: Point) -> Span {
   Span { from: min(ends[0], ends[1]), to: max(ends[0], ends[1]) }
 }
 
-fn draw_ring(ring: Circle, stretches: [Stretch], look: Look, rings: [Circle]) -> Html {
+fn draw_ring(ring: Circle, stretches: [Stretch], color: Str, label: Html) -> Html {
   var body = "", edges = "", twist = ""
   for stretch in stretches {
     outward = arc(outer_edge(ring), stretch.outer.from, stretch.outer.to)
@@ -90,15 +101,9 @@ fn draw_ring(ring: Circle, stretches: [Stretch], look: Look, rings: [Circle]) ->
     twist.add(twist_marks(ring, stretch))
   }
 
-  label: Html = if look.letter is some(letter) {
-    tag(legible.label_spot(ring, rings) else panic("the pile is legible"), letter, look.color)
-  } else {
-    ""
-  }
-
   """
     <g class="ring" fill="none" stroke="{ink}">
-    <path d="{body}" fill="{look.color}" stroke="none"/>
+    <path d="{body}" fill="{color}" stroke="none"/>
     <path d="{twist}" stroke-opacity="0.4"/>
     <path d="{edges}" stroke-width="1.6"/>
     {label}</g>
@@ -136,15 +141,35 @@ fn arc(line: Circle, from: F64, to: F64) -> Text {
   path
 }
 
-fn tag(at: Point, letter: Str, color: Str) -> Html {
-  size = if letter.size == 1 { 18 } else { 26 / letter.size }
+// Draws a ring's letter, if it has one. `spots` has the place for each ring's.
+fn tag(look: Look, spots: [Point], smallest_letter: F64) -> Html {
+  letter = look.letter else return ""
+  at = spots[look.ring]
+  size = max(smallest_letter, F64(if letter.size == 1 { 18 } else { 26 / letter.size }))
+  width = size * if letter.size == 1 { widest_capital } else { usual_capital * F64(letter.size) }
+  height = size * capital_height
+
+  // The disc grows to hold its letter, but its outline stops short of halfway to another's spot.
+  wanted = max(usual_tag_radius, width.hypot(height) / 2.0 + tag_rim)
+  var radius = wanted
+  for ring, spot in spots {
+    if ring != look.ring { radius = min(radius, (spot - at).length() / 2.0 - 1.0) }
+  }
+
+  // On a disc that was stopped, the letter keeps its height and is set narrower.
+  room = ((2.0 * (radius - tag_rim)).powi(2) - height.powi(2)).sqrt()
+  length: Text? = if radius < wanted { number(room) } else { none }
+  adjust = length.map(_ => "spacingAndGlyphs")
+
   """
-    <circle cx="{number(at.x)}" cy="{number(at.y)}" r="{tag_radius}" fill="{color}" stroke-width="1.6"/>
-    <circle cx="{number(at.x)}" cy="{number(at.y)}" r="{tag_radius - 2}" fill="#fff" stroke="none"/>
-    <text x="{number(at.x)}" y="{number(at.y + 0.35 * F64(size))}" font-size="{size}" font-family="Helvetica, Arial, sans-serif" font-weight="bold" text-anchor="middle" fill="{ink}" stroke="none">{letter}</text>
+    <circle cx="{number(at.x)}" cy="{number(at.y)}" r="{short(radius)}" fill="{look.color}" stroke-width="1.6"/>
+    <circle cx="{number(at.x)}" cy="{number(at.y)}" r="{short(radius - tag_rim)}" fill="#fff" stroke="none"/>
+    <text x="{number(at.x)}" y="{number(at.y + 0.35 * size)}" font-size="{short(size)}" textLength="{length}" lengthAdjust="{adjust}" font-family="Helvetica, Arial, sans-serif" font-weight="bold" text-anchor="middle" fill="{ink}" stroke="none">{letter}</text>
     """
 }
 
 pub fn number(value: F64) -> Text { value.to_fixed(1) }
+
+fn short(value: F64) -> Text { number(value).trim_suffix(".0") }
 
 fn pair(point: Point) -> Text { "{number(point.x)} {number(point.y)}" }

@@ -14,6 +14,9 @@ pub const column_width = page_width - 2.0 * margin
 // Room around a picture's circles, for the rope's width and the letters.
 const picture_padding = 20.0
 
+// The smallest font for a ring's letter in a book, in the page's units. That's 6.03 pt.
+const smallest_letter_on_paper = 11.5
+
 pub table Style | weight: Str {
   title         | "bold"
   heading       | "bold"
@@ -46,8 +49,9 @@ table font_of(setting: Setting, style: Style) -> Font {
   :compact | :footnote => Font { size: 12.0, line_length: 92 }  // 6.3 pt
 }
 
-// Rings, drawn with (0, 0) as their top left corner.
-pub data Picture { svg: Html, size: Point }
+// Rings, and the area that they take. They're drawn once the scale is known, which sizes the
+// letters.
+pub data Picture { pile: Pile, looks: List<Look>, corner: Point, size: Point }
 
 pub fn picture(pile: Pile, looks: [Look]) -> Picture {
   var low = pile.rings[0].center, high = low
@@ -57,7 +61,7 @@ pub fn picture(pile: Pile, looks: [Look]) -> Picture {
     high = high.max(ring.center + reach)
   }
 
-  Picture { svg: placed(rope.draw(pile, looks), vec2(-low.x, -low.y), 1.0), size: high - low }
+  Picture { pile, looks, corner: low, size: high - low }
 }
 
 // A picture with a line of text below it.
@@ -68,6 +72,7 @@ pub type Sheet {
   width: F64 = page_width,
   column: F64 = column_width,
   setting: Setting = :full,
+  smallest_letter: F64 = 0.0,
   parts: List<Html> = [],
   filled: F64 = margin,
 }
@@ -83,7 +88,15 @@ pub fn Sheet.on_paper(stock: Paper, heading: Str, title: Str) -> Sheet {
   // Ropes can't shrink with the paper, so on A5 the text gives up all the room that it can.
   setting: Setting = if stock == :a5 { :compact } else { :full }
   width = F64(stock.width)
-  var sheet = Sheet { title, width, column: width, setting, filled: 0.0 }
+  var sheet = Sheet {
+    title,
+    width,
+    column: width,
+    setting,
+    smallest_letter: smallest_letter_on_paper,
+    filled: 0.0,
+  }
+
   sheet.write(heading, :heading)
   sheet.write(title, :title)
   sheet
@@ -112,8 +125,16 @@ pub fn Sheet.show(edit self, picture: Picture) {
 
 fn Sheet.show_centered(edit self, picture: Picture, scale: F64, height: F64) {
   spare = vec2(@width, height) - picture.size * scale
-  @parts.push(placed(picture.svg, vec2(spare.x / 2.0, @filled + spare.y / 2.0), scale))
+  @place(picture, vec2(spare.x / 2.0, @filled + spare.y / 2.0), scale)
   @filled += height + @setting.heap_gap
+}
+
+// Draws a picture with its top left corner at `at`.
+fn Sheet.place(edit self, picture: Picture, at: Point, scale: F64) {
+  // Sizes are written in tenths, so this one is rounded up to a tenth.
+  smallest_letter = (@smallest_letter / scale * 10.0).ceil() / 10.0
+  svg = rope.draw(picture.pile, picture.looks, smallest_letter)
+  @parts.push(placed(placed(svg, picture.corner * -1.0, 1.0), at, scale))
 }
 
 // Adds figures side by side, in as many rows as they need. Each has to fit in the column.
@@ -141,7 +162,7 @@ fn Sheet.show_row(edit self, figures: [Figure], scale: F64) {
   for figure in figures { height = max(height, figure.picture.size.y * scale) }
   for figure in figures {
     middle = vec2(left + @figure_width(figure, scale) / 2.0, @filled + height / 2.0)
-    @parts.push(placed(figure.picture.svg, middle - figure.picture.size * (scale / 2.0), scale))
+    @place(figure.picture, middle - figure.picture.size * (scale / 2.0), scale)
     @parts.push(
       @centered(figure.caption, vec2(middle.x, @filled + height + @setting.drop), :caption)
     )
