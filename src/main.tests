@@ -416,6 +416,23 @@ test "an A5 book is made without --key, even if one of its keys wouldn't fit" wi
   })
 }
 
+test "a refused A5 book says which seeds get past its puzzle" with scenarios {
+  with_tool(() => {
+    write_file("plan.txt", "2: 3 3 3\n")
+    refused = run_command("--book plan.txt --seed 2795 --out book.html --paper a5")
+    expect refused.exit_code == 1 and refused.stdout == ""
+    expect refused.stderr.contains("try a book seed above 2796")
+    expect run_command("{book_command} --seed 2797 --paper a5") == CommandResult {
+      stdout: """
+        Book seed 2797
+        1. rings 3 3 3 --seed 2797: cut F, false overlaps 8
+        2. rings 3 3 3 --seed 2798: cut J, false overlaps 11
+
+        """,
+    }
+  })
+}
+
 test "the two files are the plan's puzzles and keys, on the paper that's asked for" with scenarios {
   (option, stock) = each(
     ("", Paper.a4),
