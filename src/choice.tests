@@ -2,7 +2,7 @@ import random
 import ./book_plan
 import ./guesser
 import ./links { Length }
-import ./reader { painted_crossings, painted_links, read_page }
+import ./reader { between, painted_crossings, painted_links, read_page }
 
 fn seeds(plan: Str, book_seed: Int) -> List<Int> {
   choose(book_plan.read(plan), book_seed).map(entry => entry.seed)
@@ -92,6 +92,19 @@ test "a key that misses A5 only stops a book whose keys are wanted" {
   expect complaint_on_a5(plan, 0, with_keys: false) == "none"
   expect complaint_on_a5(plan, 0, with_keys: true)
     .starts_with("line 1: the key to puzzle 1 (rings 6 6 6 --seed 3) is too large for A5")
+}
+
+test "only a drawn page that misses A5 comes with advice, and following it gets past that puzzle" {
+  set_time_limit(120s)
+  plan = "1: 1 1\n2: {each("6 6 6", "10 10", "1 1 1 1 1 1 1 1 1 1")}"
+  message = complaint_on_a5(plan, each(-9, 2), with_keys: true)
+  command = between(message, "(", ")") else panic("no page was refused")
+  (_, some(seed)) = message.cut_text("try a book seed above ") else panic("there's no advice")
+  expect command.ends_with("--seed {seed}")
+
+  next = (seed.to_int() else panic("not a seed")) + 1
+  expect choose(book_plan.read(plan), next).all(entry => entry.command() != command)
+  expect complaint_on_a5(command, 0, with_keys: true).ends_with("though it fits A4 and letter")
 }
 
 test "a named puzzle that would be passed over is refused, with the reason" {
