@@ -1,9 +1,7 @@
 # Notes
 
 ## Open questions
-- Should an A5 book with a heap that's too large for A5 be refused, as it is now? Such a heap can't
-  be swapped for another (rule 12), and its ropes can't be thinner (rule 13). The ticket lets text
-  shrink, but says nothing of ropes. Allowing thinner ones on A5 would let more books through.
+None.
 
 ## Rules that must always hold
 1. Exactly one ring can be cut to leave the chains that I asked for, and the key names that ring.
@@ -73,7 +71,8 @@
   without `--key`. A5 has no say in that.
 - An A5 book is refused, with exit code 1, if a page that it would save doesn't fit. So a key only
   counts with `--key`. That's checked once all the puzzles are chosen, and the message names the
-  first such page, its command and its line of the plan.
+  first such page, its command and its line of the plan. If that's a drawn puzzle or its key, it adds
+  "try a book seed above N", with that puzzle's seed.
 - A rope's width is measured between the middles of its two outlines. A key's ropes are at most 3 mm
   too. The freed chains' are at least 1.2 mm, and the legend's at least 1.5 mm.
 - In a book, a letter that would be under 6 pt grows to just over that, and so does its disc if need

@@ -61,6 +61,9 @@ false overlaps, fewest first, and then by seed. Once the files are saved, it pri
     2. rings 2 3 --seed 2: cut E, false overlaps 4
     ...
 
+Books from nearby seeds have nearly the same puzzles. So start a second volume above the highest
+drawn seed in the first one's list.
+
 Named puzzles may share a seed, so that you can remake an old book. But their answers are then often
 alike in place and size, even if their lengths differ, so a reader who solves one can guess the rest.
 
@@ -94,10 +97,12 @@ foot are a little over 6 pt.
 Ropes have the same limits as on A4, so a heap that fits there may not fit on A5. It isn't passed
 over, since that would change the book. The run is refused instead, and names the first such page:
 
-    rings: line 3: puzzle 3 (rings 9 --seed 11) is too large for A5 paper, though it fits A4 and letter
+    rings: line 3: puzzle 3 (rings 9 --seed 11) is too large for A5 paper, though it fits A4 and letter; try a book seed above 11
 
-Try another seed or smaller lengths. If it's only a key that's too large, leave out `--key`, and
-print the keys on A4. Of 3,000 seeds of `3 3 3`, two were too large. Going by 40 to 200 seeds each:
+A book from a lower seed may reach the same puzzle again. The advice is left out for a named puzzle,
+which you have to change in the plan. Smaller lengths help too. If it's only a key that's too large,
+leave out `--key`, and print the keys on A4. Of 3,000 seeds of `3 3 3`, two were too large. Going by
+40 to 200 seeds each:
 
 | Seeds that fit on A5 | Lengths |
 |-|-|

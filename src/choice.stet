@@ -35,7 +35,7 @@ pub type Cause =
   | named(Pass)
   | passed_over(List<Pass>)
   | out_of_seeds
-  | misses_paper(page: Text, stock: Paper)
+  | misses_paper(page: Text, stock: Paper, drawn_seed: Int?)
 
 // A line of the plan that can't have its puzzles.
 pub data Stuck { line: Int, cause: Cause }
@@ -57,8 +57,10 @@ pub fn Stuck.message(self) -> Text {
       "passed over {passes.size} seeds in a row: {tally.join(", and ")}"
     }
     :out_of_seeds => "ran out of seeds, since {Int.max_value()} is the last"
-    :misses_paper(page, stock) =>
-      "{page} is too large for {stock.name.upper_ascii()} paper, though it fits A4 and letter"
+    :misses_paper(
+      page, stock, drawn_seed,
+    ) => "{page} is too large for {stock.name.upper_ascii()} paper, though it fits A4 and letter"
+      + if drawn_seed is some(seed) { "; try a book seed above {seed}" } else { "" }
   }
 
   "line {@line}: {why}"
@@ -200,9 +202,10 @@ pub fn check_fit(entries: [Entry], stock: Paper, with_keys: Bool) {
       continue
     }
 
+    drawn_seed: Int? = if entry.line.source is :drawn(_) { entry.seed } else { none }
     fail Stuck {
       line: entry.line.number,
-      cause: :misses_paper("{page} {number} ({command})", stock),
+      cause: :misses_paper("{page} {number} ({command})", stock, drawn_seed),
     }
   }
 }

@@ -85,6 +85,7 @@ test "a heap that only misses A5 is still chosen, and then the first such one st
   expect seeds(plan, 9)[2..] == [11, 2796]
   expect complaint_on_a5(plan, 9, with_keys: each(false, true))
     == "line 3: puzzle 3 (rings 9 --seed 11) is too large for A5 paper, though it fits A4 and letter"
+      + "; try a book seed above 11"
 }
 
 test "a key that misses A5 only stops a book whose keys are wanted" {

@@ -18,8 +18,9 @@ import ./wording
 // Makes a puzzle: which ring in a heap should be cut, to leave chains of these lengths?
 // There can be at most 20 chains, and their lengths can add up to at most 400.
 // With --book PLAN --out FILE, it makes a book of up to 100 puzzles as HTML, and prints their list.
-// There, a puzzle's lengths can add up to at most 30. A plan is a text file. To draw four puzzles,
-// and then add one by its command, write it like this:
+// A second volume should start above the highest drawn seed in the first one's list.
+// In a book, a puzzle's lengths can add up to at most 30. A plan is a text file.
+// To draw four puzzles, and then add one by its command, write it like this:
 // 4: 3 3 3
 // rings 2 3 5 --seed 7
 data Options {

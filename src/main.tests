@@ -539,6 +539,12 @@ test "--help names every paper" with scenarios {
   })
 }
 
+test "--help says where a second volume starts" with scenarios {
+  with_tool(() => {
+    expect run_command("--help").stdout.contains("above the highest drawn seed")
+  })
+}
+
 test "--help shows a plan that works" with scenarios {
   with_tool(() => {
     shown = between(run_command("--help").stdout, "like this:\n", "  LENGTH") else panic("no plan")
