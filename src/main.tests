@@ -226,6 +226,19 @@ test "a disk that fills up leaves each file whole, but may leave the new puzzle 
   })
 }
 
+const lost_key = "the puzzle was written, but its key wasn't"
+
+test "a limit on file size that stops only the key says that the puzzle was written"
+    with scenarios {
+  with_tool(() => {
+    page = run_command("-s 1").stdout
+    main_host().edit_disk(disk => { disk.max_file_size = page.size })
+    expect run_command("-s 1 -o p.svg -k k.svg")
+      == CommandResult { exit_code: 3, stderr: "rings: \"k.svg\": it's too large; {lost_key}\n" }
+    expect read_file("p.svg") == page and read_file("k.svg") is none
+  })
+}
+
 const book_command = "--book plan.txt --out book.html --key keys.html"
 
 fn sheets_in(name: Str) -> Int { (read_file(name) else "").count("<svg") }
