@@ -546,6 +546,43 @@ test "wherever a book's files go, both are saved and listed, or nothing changes"
   })
 }
 
+// The disk can't sync folders, since a save that fails at that last step is neither done nor
+// undone.
+test "whichever call to the disk fails, the message says just when the key alone is lost"
+    with scenarios {
+  set_time_limit(120s)
+  arguments = each("1 1", "1 1 --out puzzles", "--book plan.txt --out puzzles")
+  with_tool(() => {
+    write_file("plan.txt", "1: 1 1")
+    var keys_lost = 0, calls_before = 0
+    loop {
+      for name in ["puzzles", "keys"] { write_file(name, "old") }
+      main_host().edit_disk(disk => {
+        disk.can_sync_folders = false
+        disk.failing_calls = [calls_before]
+      })
+
+      ran = run_command("{arguments} --seed 1 --key keys")
+      var has_failed = false
+      main_host()
+        .edit_disk(disk => { has_failed = replace(edit disk.failing_calls, []).is_empty() })
+
+      is_written = ran.stdout.starts_with("<svg") or read_file("puzzles") != "old"
+      is_key_lost = is_written and read_file("keys") == "old"
+      expect ran.stderr.contains(lost_key) == is_key_lost
+      if is_key_lost {
+        expect ran.exit_code == 3 and not ran.stdout.contains("Book seed")
+        keys_lost += 1
+      }
+
+      if not has_failed { break }
+      calls_before += 1
+    }
+
+    expect keys_lost > 0
+  })
+}
+
 test "--help names every paper" with scenarios {
   with_tool(() => {
     expect run_command("--help").stdout.contains("a4, letter, a5")

@@ -20,6 +20,7 @@ ln -s a link_to_a
 ln -s b link_to_b
 mkdir folder
 failures=0
+lost_key="the puzzle was written, but its key wasn't"
 
 complain() {
   echo "puzzle $route, key to $name: $1"
@@ -58,6 +59,7 @@ expect_failure() {
     code=$?
     [ "$code" -eq 3 ] || complain "exit code $code"
     [ ! -s a ] || complain "the puzzle was written"
+    grep -q "$lost_key" errors && complain "the puzzle was said to be written"
   done
 }
 
@@ -121,6 +123,23 @@ cat book.html keys.html | cmp -s - both || complain "a file is missing or wrong"
 name="a, with no room for the list"
 "$PROGRAM" --book plan --seed 1 --out b --key a > /dev/full 2> errors
 [ $? -eq 3 ] && cmp -s b book.html && cmp -s a keys.html || complain "the loss wasn't reported"
+grep -q "$lost_key" errors && complain "the key was said to be lost"
+
+# A key that's lost after its puzzle is reported, even if it was going to a pipe that has closed.
+expect_lost_key() {
+  [ "$1" -eq 3 ] && cmp -s a puzzle.svg && grep -q "$lost_key" errors || complain "exit code $1"
+  rm -f a
+}
+
+route=saved name="a full standard output"
+send saved /dev/stdout > /dev/full
+expect_lost_key $?
+
+mkfifo has_closed
+for name in /dev/stdout /dev/fd/1 /dev/fd/3; do
+  { read -r _ < has_closed; send saved $name 3>&1; echo $? > code; } | { exec <&-; echo > has_closed; }
+  expect_lost_key "$(cat code)"
+done
 
 [ -L link_to_a ] && [ -L link_to_b ] || complain "a link was replaced"
 [ "$failures" -eq 0 ]
