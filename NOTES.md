@@ -58,6 +58,8 @@ None.
   or printed, the command is refused.
 - The puzzle is written before the key, and a named pipe is opened just once, so one reader can take
   both pages in turn.
+- The message says that the key wasn't written only if the puzzle or book was, and then its key
+  failed. The exit code is then 3, even if the key was going to a pipe that has closed.
 
 ### Books
 - Every line of a plan has to give its lengths, and a named puzzle its seed, spelled `--seed N`. A

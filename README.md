@@ -33,8 +33,12 @@ puzzle whose seed you name.
 It exits with 1 if it has no puzzle, 2 for a wrong command line, and 3 if it can't write a page.
 If it refuses, or either page's folder is missing, its name is a folder or writing there isn't
 allowed, it prints no page and changes no file. A failure that only shows partway, such as a full
-disk, can leave the new puzzle saved or printed beside the old key, or with none. Each saved file is
-then wholly old or wholly new, but standard output, a pipe or a device may have had part of a page.
+disk, can leave the new puzzle saved or printed beside the old key, or with none. If it's the key that
+failed, the message adds "the puzzle was written, but its key wasn't". Each saved file is wholly old
+or wholly new, but standard output, a pipe or a device may have had part of a page.
+
+Two runs at once mustn't share files. One's puzzle or book could be left beside the other's key, and
+neither would notice.
 
 ## Making a book
 
@@ -194,7 +198,8 @@ it's proved that no such puzzle is chosen without them.
 - That the search finds a puzzle, for up to 16 chains and two requests of 20, and a layout for up
   to 20.
 - That with three chains of three, the answer is seldom the busiest, largest or most central ring.
-- The options, exit codes and files. A simulated disk tries missing folders, denied writes and
-  running out of room, and is compared before and after. test/outputs.sh tries links, pipes and
-  redirections, and test/large.sh runs the built program on 301 rings and at both limits.
-  test/large_book.sh makes a book of 100 large puzzles, and one of 100 small ones on A5.
+- The options, exit codes and files. A simulated disk tries missing folders, denied writes, running
+  out of room and a failure of each call in turn, and is compared before and after. test/outputs.sh
+  tries links, pipes and redirections, and test/large.sh runs the built program on 301 rings and at
+  both limits. test/large_book.sh makes a book of 100 large puzzles, and one of 100 small ones
+  on A5.

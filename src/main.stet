@@ -49,6 +49,11 @@ const random_seeds = 1_000_000
 type SameFile {}
 type OnlyTrying {}
 
+// The puzzle has been written, and then its key failed.
+type LostKey { reason: io.Error }
+
+fn LostKey.message(self) -> LogLine { "{@reason}; the puzzle was written, but its key wasn't" }
+
 fn save(out: Path?, key: Path?, puzzle_text: fn() -> Text, key_text: fn() -> Text) {
   // The answer mustn't take the puzzle's place. A printed puzzle may be going to a file too.
   printed: Path = "/dev/stdout"
@@ -59,14 +64,22 @@ fn save(out: Path?, key: Path?, puzzle_text: fn() -> Text, key_text: fn() -> Tex
 
   io.save_or_print(out, add => add(puzzle_text()))
   key_path = key else return
+  save_key(out, key_path, key_text()) catch io.Error(reason) { fail LostKey { reason } }
+}
 
+fn save_key(out: Path?, key: Path, text: Str) {
   // Two names for a new file only show themselves now that it exists.
-  if out is some(path) and io.is_same_file(path, key_path) {
+  if out is some(path) and io.is_same_file(path, key) {
     io.remove(file_details.resolve_link(path))
     fail SameFile {}
   }
 
-  io.save_or_print(key, add => add(key_text()))
+  // If the reader of standard output has gone, `save_or_print` ends the program without a word.
+  if io.stat(key)?.kind is some(:pipe | :socket) and io.is_same_file("/dev/stdout", key) {
+    io.write_stdout(text)
+  } else {
+    io.save_or_print(key, add => add(text))
+  }
 }
 
 // Begins a save and drops it, so it fails as a real one would but changes nothing.
@@ -114,6 +127,7 @@ fn make_one(words: [Text], named: Int?, out: Path?, key: Path?) -> u8 {
   ) catch e {
     return match e {
       SameFile(_) => refuse("--key names the puzzle's own file")
+      LostKey(lost) => io.report(3, "rings: {lost.message()}")
       io.Error(reason) => io.report(3, "rings: {reason}")
     }
   }
@@ -166,6 +180,7 @@ fn make_book(plan: Path, seed: Int, stock: Paper, out: Path, key: Path?) -> u8 {
   } catch e {
     return match e {
       SameFile(_) => refuse("--out and --key lead to the same place")
+      LostKey(lost) => io.report(3, "rings: {lost.message()}")
       io.Error(reason) => io.report(3, "rings: {reason}")
     }
   }
