@@ -140,8 +140,8 @@ proved that any heap that passes keeps these rules (the lemmas at the end of src
   without the answer.
 
 With at most four chains, none longer than 6, a puzzle whose seed you didn't name has at least two
-suspects. That search isn't proved either, so the lines that it finds are checked on every run, and
-it's proved that no such puzzle is chosen without them.
+suspects. The search for them isn't proved either, so each suspect's lines are checked on every run.
+It's proved that no such puzzle is chosen unless two suspects have passed that check.
 
 **Also proved.**
 - The other cuts that are found for the key are just those that leave pieces of the requested sizes.

@@ -57,10 +57,11 @@ pub fn Stuck.message(self) -> Text {
       "passed over {passes.size} seeds in a row: {tally.join(", and ")}"
     }
     :out_of_seeds => "ran out of seeds, since {Int.max_value()} is the last"
-    :misses_paper(
-      page, stock, drawn_seed,
-    ) => "{page} is too large for {stock.name.upper_ascii()} paper, though it fits A4 and letter"
-      + if drawn_seed is some(seed) { "; try a book seed above {seed}" } else { "" }
+    :misses_paper(page, stock, drawn_seed) => {
+      name = stock.name.upper_ascii()
+      advice = if drawn_seed is some(seed) { "; try a book seed above {seed}" } else { "" }
+      "{page} is too large for {name} paper, though it fits A4 and letter{advice}"
+    }
   }
 
   "line {@line}: {why}"

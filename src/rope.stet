@@ -170,6 +170,7 @@ fn tag(look: Look, spots: [Point], smallest_letter: F64) -> Html {
 
 pub fn number(value: F64) -> Text { value.to_fixed(1) }
 
+// A number without its tenths, if it has none.
 fn short(value: F64) -> Text { number(value).trim_suffix(".0") }
 
 fn pair(point: Point) -> Text { "{number(point.x)} {number(point.y)}" }
