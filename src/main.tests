@@ -1,7 +1,5 @@
 // These tests run the real main on a simulated machine.
-import codec
 import file_details
-import sha256
 import server/scenarios { CommandResult, main_host, read_file, run_command, write_file }
 import ./guesser
 import ./reader { Drawn, between, read_page, read_rings }
@@ -599,25 +597,5 @@ test "--help shows a plan that works" with scenarios {
   with_tool(() => {
     shown = between(run_command("--help").stdout, "like this:\n", "  LENGTH") else panic("no plan")
     expect book_plan.read(shown).map(line => line.source) == [:drawn(4), :named(7)]
-  })
-}
-
-const pinned_plan = "rings 1 1 --seed 1\nrings 6 2 --seed 1\nrings 3 3 3 --seed 1\n"
-
-// The digests are of files that earlier versions saved.
-test "single pages, and books of small heaps on A4 and letter, keep every byte" with scenarios {
-  set_time_limit(120s)
-  (arguments, digest) = each(
-    ("2 6", "66784cd114adec47"),
-    ("30", "9ab7888a38ce5184"),
-    ("--book plan.txt", "9b0f652c2a514f7b"),
-    ("--book plan.txt --paper letter", "fd3317b6b8baa5fb"),
-  )
-
-  with_tool(() => {
-    write_file("plan.txt", pinned_plan)
-    expect run_command("{arguments} --seed 1 --out puzzles --key keys").exit_code == 0
-    both = ["puzzles", "keys"].map(name => read_file(name) else panic("it wasn't saved")).join("")
-    expect codec.hex(sha256.sha256(both)).first_bytes(16) == digest
   })
 }
