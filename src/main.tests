@@ -94,6 +94,17 @@ test "the key never takes the puzzle's place" with scenarios {
   })
 }
 
+test "a puzzle that's refused says why, prints no page and changes no file" with scenarios {
+  (arguments, exit_code, message) =
+    each(("3", 1, "fewer than 4"), ("3 3 --out both.svg --key ./both.svg", 2, "--key"))
+  with_tool(() => {
+    before = everything()
+    ran = run_command("{arguments} --seed 1")
+    expect ran.exit_code == exit_code and ran.stdout == "" and ran.stderr.contains(message)
+    expect everything() == before
+  })
+}
+
 test "a request past a limit is refused, with that limit" with scenarios {
   with_tool(() => {
     for (arguments, limit) in [
@@ -353,6 +364,16 @@ test "a book is saved, and its list printed" with scenarios {
         "2. rings 2 2 2 2 2 --seed 5: cut E, false overlaps 12",
       ],
     ),
+    (
+      "2: 3 2\nrings 2 1 --seed -1\n1: 5\n",
+      -2,
+      [
+        "1. rings 2 3 --seed -2: cut D, false overlaps 4",
+        "2. rings 2 3 --seed 0: cut A, false overlaps 4",
+        "3. rings 1 2 --seed -1: cut A, false overlaps 2",
+        "4. rings 5 --seed 1: cut A, false overlaps 4",
+      ],
+    ),
   ]
 
   (plan, seed, lines) = cases[each(0..cases.size)]
@@ -418,12 +439,34 @@ test "an A5 book has the list, the heaps and the words of the A4 one" with scena
   })
 }
 
-test "an A5 book is made without --key, even if one of its keys wouldn't fit" with scenarios {
+test "a book passes over a heap that's too large for A4" with scenarios {
+  set_time_limit(120s)
   with_tool(() => {
-    write_file("plan.txt", "rings 6 6 6 --seed 3")
-    on_a4 = run_command("{book_command} -s 0")
-    expect run_command("--book plan.txt --out small.html -s 0 --paper a5") == on_a4
-    expect contents("small.html") == contents("book.html") and sheets_in("small.html") == 1
+    write_file("plan.txt", "1: 5 5 5 5 5\n")
+    expect run_command("{book_command} --seed=9") == CommandResult {
+      stdout: "Book seed 9\n1. rings 5 5 5 5 5 --seed 10: cut I, false overlaps 28\n",
+    }
+
+    expect sheets_in("book.html") == 1 and sheets_in("keys.html") == 1
+  })
+}
+
+test "an A5 book is made without --key, even if one of its keys wouldn't fit" with scenarios {
+  set_time_limit(120s)
+  with_tool(() => {
+    write_file("plan.txt", "1: 2 2\nrings 6 6 6 --seed 3\n")
+    listed = CommandResult {
+      stdout: """
+        Book seed 0
+        1. rings 2 2 --seed 0: cut C, false overlaps 4
+        2. rings 6 6 6 --seed 3: cut I, false overlaps 19
+
+        """,
+    }
+
+    expect run_command("{book_command} -s 0") == listed
+    expect run_command("--book plan.txt --out small.html -s 0 --paper a5") == listed
+    expect contents("small.html") == contents("book.html") and sheets_in("small.html") == 2
   })
 }
 
@@ -501,6 +544,7 @@ test "a book that's refused prints no list and changes no file" with scenarios {
     ("1: 2 2\n4: 1 1\n", "{book_command} --paper a5", 1, "line 2: passed over 50 seeds"),
     ("1: 1 1\n1: 10 10", "{book_command} --paper a5", 1, "line 2: puzzle 2 (rings 10 10 --seed 1)"),
     ("rings 6 6 6 --seed 3", "{book_command} --paper a5", 1, "line 1: the key to puzzle 1"),
+    ("1: 2 2\nrings 6 6 6 --seed 3", "{book_command} --paper a5", 1, "line 2: the key to puzzle 2"),
     ("2: 2 3\n", "--book plan.txt -o book.html -k nodir/keys.html --paper a5", 3, "nodir"),
     ("1: 3 3", "3 3 -o book.html --paper a4", 2, "--paper needs --book"),
     ("1: 3 3", "--book plan.txt -o ./plan.txt", 2, "--book and --out lead to the same place"),
@@ -517,6 +561,16 @@ test "a book that's refused prints no list and changes no file" with scenarios {
     ran = run_command("{arguments} --seed 0")
     expect ran.exit_code == exit_code and ran.stdout == "" and ran.stderr.contains(message)
     expect everything() == before
+  })
+}
+
+test "a book that runs out of seeds names the line, and changes no file" with scenarios {
+  with_tool(() => {
+    write_file("plan.txt", "1: 3 3\n1: 3 4\n")
+    before = everything()
+    ran = run_command("--book plan.txt --seed {Int.max_value()} --out book.html")
+    expect ran is CommandResult { exit_code: 1, stdout: "", .. }
+    expect ran.stderr.contains("line 2: ran out of seeds") and everything() == before
   })
 }
 
