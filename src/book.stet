@@ -30,16 +30,7 @@ pub fn Book.keys(self, stock: Paper) -> Text {
   })
 }
 
-// The margins are the sections' own, since a browser prints its date and address in those of
-// `@page`. A section stops short of the sheet's bottom and right edges, so that rounding can't
-// spill it over.
 fn Book.html(self, title: Str, stock: Paper, draw: fn(Entry, Int) -> Html?) -> Text {
-  size: Html = match stock {
-    :a4 => `<style>@page { size: A4 portrait; margin: 0 }</style>`
-    :letter => `<style>@page { size: letter portrait; margin: 0 }</style>`
-    :a5 => `<style>@page { size: A5 portrait; margin: 0 }</style>`
-  }
-
   var sections = List<Html>()
   for index, entry in @entries {
     page = draw(entry, index + 1) else panic("the book was found to fit its paper")
@@ -52,13 +43,7 @@ fn Book.html(self, title: Str, stock: Paper, draw: fn(Entry, Int) -> Html?) -> T
     <head>
     <meta charset="utf-8">
     <title>{title}</title>
-    {size}
-    <style>
-    body \{ margin: 0 }
-    section \{ padding-top: 12.5mm; break-inside: avoid }
-    section + section \{ break-before: page }
-    svg \{ display: block; margin: 0 auto }
-    </style>
+    {stock.stylesheet()}
     </head>
     <body>
     {sections}</body>

@@ -9,9 +9,6 @@ import ./wording
 
 const max_passed_over = 50
 
-// A chosen puzzle fits on these. A5 has no say, or it would change the books on the other two.
-const deciding_papers: List<Paper> = [:a4, :letter]
-
 // A puzzle for a book. `line` is the plan's line that asked for it.
 pub type Entry {
   pub readonly made: Puzzle,
@@ -40,12 +37,14 @@ pub type Cause =
 // A line of the plan that can't have its puzzles.
 pub data Stuck { line: Int, cause: Cause }
 
+fn deciding_titles(joiner: Str) -> Text { paper.deciding.map(stock => stock.title).join(joiner) }
+
 fn Pass.message(self) -> Text {
   match self {
     :no_puzzle(refusal) => "no puzzle ({refusal.message})"
     :repeat => "a repeat of a puzzle that's already chosen"
     :giveaway => "a puzzle that its outlines give away"
-    :too_large => "a heap too large for A4 or letter paper"
+    :too_large => "a heap too large for {deciding_titles(" or ")} paper"
   }
 }
 
@@ -58,9 +57,8 @@ pub fn Stuck.message(self) -> Text {
     }
     :out_of_seeds => "ran out of seeds, since {Int.max_value()} is the last"
     :misses_paper(page, stock, drawn_seed) => {
-      name = stock.name.upper_ascii()
       advice = if drawn_seed is some(seed) { "; try a book seed above {seed}" } else { "" }
-      "{page} is too large for {name} paper, though it fits A4 and letter{advice}"
+      "{page} is too large for {stock.title} paper, though it fits {deciding_titles(" and ")}{advice}"
     }
   }
 
@@ -69,7 +67,7 @@ pub fn Stuck.message(self) -> Text {
 
 // All four pages are tried, so that neither the paper nor `--key` changes which puzzles a book has.
 fn fits_on_paper(entry: Entry) -> Bool {
-  deciding_papers.all(stock => {
+  paper.deciding.all(stock => {
     pages.puzzle_on_paper(entry.made, entry.command(), 1, stock) is not none
       and pages.key_on_paper(entry.made, entry.command(), 1, stock) is not none
   })
@@ -191,7 +189,7 @@ pub fn choose(plan: [Line], book_seed: Int) -> List<Entry> {
 // Fails at the first page that's wanted and doesn't fit on `stock`. No other puzzle can take its
 // place, since a book is the same on every paper.
 pub fn check_fit(entries: [Entry], stock: Paper, with_keys: Bool) {
-  if deciding_papers.has(stock) { return }
+  if stock.is_deciding { return }
 
   for index, entry in entries {
     (number, command) = (index + 1, entry.command())

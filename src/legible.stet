@@ -2,7 +2,7 @@
 import math { tau }
 import ./circle { Circle, Point, Side }
 
-pub const rope_width = 12.0
+pub const rope_width = 12
 
 // The least room between two things that a reader has to tell apart, measured from the middle of a
 // rope. It leaves a piece of rope in view between any two crossings.

@@ -23,15 +23,14 @@ const chain_radius = 62.0
 const chain_step = 91.0
 const chain_scale = 0.78
 
-// On paper, a puzzle's ropes are at least 1.5 mm wide, in the legend as in the heap.
-const thinnest_in_puzzle = millimeter * 15 / 10
+// This makes the legend's ropes just as wide as the thinnest that a puzzle's heap may have.
 const legend_scale_on_paper = 0.68
 
 // A key on paper takes the first of these that fits. In each, the freed chains' ropes are about as
 // wide as the thinnest that the heap may have, and a row of `per_row` rings is about as wide as A4.
 table KeyLayout | chain_scale: F64 | per_row: Int | thinnest_in_heap: Int {
   roomy         | 0.78             | 11           | millimeter * 17 / 10
-  tight         | 0.55             | 17           | millimeter * 12 / 10
+  tight         | 0.55             | 17           | paper.thinnest_rope_in_key
 }
 
 // Returns the rings in the order of their letters, which run from left to right. They're drawn in
@@ -135,7 +134,7 @@ pub fn puzzle_on_paper(made: Puzzle, footnote: Str, number: Int, stock: Paper) -
   heap = picture(made.pile, plain_looks(made.pile.rings))
   var page = Sheet.on_paper(stock, "Puzzle {number}", question)
   ask(edit page, made)
-  page.finish_on_paper(stock, heap, thinnest_in_puzzle, (edit rest) => {
+  page.finish_on_paper(stock, heap, paper.thinnest_rope_in_puzzle, (edit rest) => {
     rest.show_figures(legend(), legend_scale_on_paper)
     rest.write(footnote, :footnote)
   })

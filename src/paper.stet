@@ -1,21 +1,62 @@
-// The papers that a book is printed on, and how large a heap can be there.
+// The papers that a book is printed on, and how large its ropes and letters have to be there.
+import markup
+import ./legible { rope_width }
+import ./typesetting { Setting }
 
-// What's inside margins of 12.5 mm, in the page's units. The spare half millimeter is for a browser
-// that rounds the paper's size.
-pub table Paper | width: Int | height: Int {
-  a4            | 1000       | 1470
-  letter        | 1031       | 1375
-  a5            | 665        | 1000
+// - `title` is the paper's name in messages.
+// - `width` and `height` are what's inside margins of 12.5 mm, in the page's units. The spare half
+//   millimeter is for a browser that rounds the paper's size.
+// - `setting` is for the text. Ropes can't shrink with the paper, so on A5 the text gives up all
+//   the room that it can.
+// - `is_deciding` says that a puzzle has to fit this paper to be chosen for any book. A5 has no
+//   say, or it would change the books on the other two.
+pub table Paper | title: Str | width: Int | height: Int | setting: Setting | is_deciding: Bool {
+  a4            | "A4"       | 1000       | 1470        | :full            | true
+  letter        | "letter"   | 1031       | 1375        | :full            | true
+  a5            | "A5"       | 665        | 1000        | :compact         | false
 }
 
-// One of a page's units, in millimeters. It's the same on every paper.
-pub const unit = 0.185
+pub const deciding: List<Paper> = Paper.all.filter(stock => stock.is_deciding)
 
-// Widths of rope, in nanometers. A rope is 12 units wide, so it gains `rope_per_step` with each
-// thousandth of scale.
+// These are written out, since nothing can be interpolated into a style.
+table page_rule(stock: Paper) -> Html {
+  :a4     => `<style>@page { size: A4 portrait; margin: 0 }</style>`
+  :letter => `<style>@page { size: letter portrait; margin: 0 }</style>`
+  :a5     => `<style>@page { size: A5 portrait; margin: 0 }</style>`
+}
+
+// Prints each section of a document on a sheet of its own. The margins are the sections' own, since
+// a browser prints its date and address in those of `@page`. A section stops short of the sheet's
+// bottom and right edges, so that rounding can't spill it over.
+pub fn Paper.stylesheet(self) -> Html {
+  """
+    {page_rule(self)}
+    <style>
+    body \{ margin: 0 }
+    section \{ padding-top: 12.5mm; break-inside: avoid }
+    section + section \{ break-before: page }
+    svg \{ display: block; margin: 0 auto }
+    </style>
+    """
+}
+
+// Lengths on paper are in nanometers, so that they're whole numbers.
 pub const millimeter = 1_000_000
-const rope_per_step = 12 * 185
+
+// One of a page's units. It's the same on every paper.
+const unit = 185_000
+
+pub fn in_millimeters(units: Int) -> F64 { F64(units * unit) / F64(millimeter) }
+
+// The smallest font for a ring's letter, in the page's units. That's 6.03 pt.
+pub const smallest_letter = 11.5
+
+pub const thinnest_rope_in_puzzle = millimeter * 15 / 10
+pub const thinnest_rope_in_key = millimeter * 12 / 10
 const thickest_rope = 3 * millimeter
+
+// What a rope gains in width with each thousandth of scale.
+const rope_per_step = rope_width * unit / 1000
 
 pub data Extent { width: Int, height: Int }
 

@@ -8,6 +8,8 @@ import ./pile { Crossing, Pile }
 
 pub const ink = "#33261a"
 
+const half_width = F64(rope_width) / 2.0
+
 // The bare paper on each side of a rope that passes over.
 const gap = 3.5
 
@@ -57,8 +59,8 @@ fn glow(ring: Circle) -> Html {
 }
 
 fn edge(ring: Circle, outward: F64) -> Circle { Circle { ..ring, radius: ring.radius + outward } }
-fn outer_edge(ring: Circle) -> Circle { edge(ring, rope_width / 2.0) }
-fn inner_edge(ring: Circle) -> Circle { edge(ring, -rope_width / 2.0) }
+fn outer_edge(ring: Circle) -> Circle { edge(ring, half_width) }
+fn inner_edge(ring: Circle) -> Circle { edge(ring, -half_width) }
 
 fn stretches_in_view(ring: Circle, unders: [Crossing], rings: [Circle]) -> List<Stretch> {
   whole = Span { from: 0.0, to: tau }
@@ -82,7 +84,7 @@ fn stretches_in_view(ring: Circle, unders: [Crossing], rings: [Circle]) -> List<
 fn hidden_span(line: Circle, over: Circle, at: Point) -> Span {
   middle = line.angle_of(at)
   ends = [-1.0, 1.0].map(way => {
-    border = edge(over, way * (rope_width / 2.0 + gap))
+    border = edge(over, way * (half_width + gap))
     points = Side.all.map(side => line.crossing_point(border, side))
     nearer = points.min_by(point => (point - at).length()) else panic("there are two sides")
     middle + (line.angle_of(nearer) - middle + pi).floor_mod(tau) - pi

@@ -5,7 +5,7 @@ import ./circle { Point }
 import ./paper { Extent, Paper }
 import ./pile { Pile }
 import ./rope { Look, ink, number }
-import ./wording
+import ./typesetting { Setting, Style, font_of }
 
 const page_width = 1000.0
 const margin = 50.0
@@ -13,41 +13,6 @@ pub const column_width = page_width - 2.0 * margin
 
 // Room around a picture's circles, for the rope's width and the letters.
 const picture_padding = 20.0
-
-// The smallest font for a ring's letter in a book, in the page's units. That's 6.03 pt.
-const smallest_letter_on_paper = 11.5
-
-pub table Style | weight: Str {
-  title         | "bold"
-  heading       | "bold"
-  body          | "normal"
-  caption       | "normal"
-  footnote      | "normal"
-}
-
-// How closely a page is set. The distance between lines and the gap after a paragraph are shares of
-// the text's size. `heap_gap` is the bare paper below a heap. Below a row of figures, it's `drop`
-// to their captions' baseline, and `row_gap` to what follows.
-table Setting | leading: F64 | text_gap: F64 | heap_gap: F64 | drop: F64 | row_gap: F64 {
-  full        | 1.4          | 0.5           | 24.0          | 20.0      | 56.0
-  compact     | 1.2          | 0.25          | 16.0          | 11.0      | 22.0
-}
-
-// `line_length` is how many characters fit in the column, even in a wide font.
-data Font { size: F64, line_length: Int }
-
-table font_of(setting: Setting, style: Style) -> Font {
-  :full    | :title    => Font { size: 44.0, line_length: 30 }
-  :full    | :heading  => Font { size: 28.0, line_length: 45 }
-  :full    | :body     => Font { size: 23.0, line_length: 70 }
-  :full    | :caption  => Font { size: 19.0, line_length: 80 }
-  :full    | :footnote => Font { size: 14.0, line_length: 100 }
-  :compact | :title    => Font { size: 25.0, line_length: 36 }
-  :compact | :heading  => Font { size: 18.0, line_length: 50 }
-  :compact | :body     => Font { size: 17.2, line_length: 64 }  // 9.02 pt
-  :compact | :caption  => Font { size: 13.0, line_length: 85 }  // 6.8 pt
-  :compact | :footnote => Font { size: 12.0, line_length: 92 }  // 6.3 pt
-}
 
 // Rings, and the area that they take. They're drawn once the scale is known, which sizes the
 // letters.
@@ -85,15 +50,13 @@ pub fn Sheet.new(title: Str) -> Sheet {
 
 // A page of a book, with `heading` above its title. It's all column, as the margins lie outside it.
 pub fn Sheet.on_paper(stock: Paper, heading: Str, title: Str) -> Sheet {
-  // Ropes can't shrink with the paper, so on A5 the text gives up all the room that it can.
-  setting: Setting = if stock == :a5 { :compact } else { :full }
   width = F64(stock.width)
   var sheet = Sheet {
     title,
     width,
     column: width,
-    setting,
-    smallest_letter: smallest_letter_on_paper,
+    setting: stock.setting,
+    smallest_letter: paper.smallest_letter,
     filled: 0.0,
   }
 
@@ -104,12 +67,7 @@ pub fn Sheet.on_paper(stock: Paper, heading: Str, title: Str) -> Sheet {
 
 pub fn Sheet.write(edit self, text: Str, style: Style) {
   font = font_of(@setting, style)
-  lines = match @setting {
-    :full => wording.wrap(text, font.line_length)
-    :compact => wording.wrap_evenly(text, font.line_length)
-  }
-
-  for line in lines {
+  for line in @setting.lines(text, style) {
     @parts.push(@centered(line, vec2(@width / 2.0, @filled + font.size), style))
     @filled += font.size * @setting.leading
   }
@@ -213,7 +171,7 @@ fn rounded_up(length: F64) -> Int {
   length.ceil().to_int() else panic("a page's lengths are finite")
 }
 
-fn millimeters(units: Int) -> Text { (F64(units) * paper.unit).to_fixed(3) }
+fn millimeters(units: Int) -> Text { paper.in_millimeters(units).to_fixed(3) }
 
 fn Sheet.centered(self, line: Str, at: Point, style: Style) -> Html {
   """
