@@ -2,7 +2,7 @@
 import ./book_plan { Line }
 import ./maker { Refusal }
 import ./outlines
-import ./pages
+import ./pages { PageKind }
 import ./paper { Paper }
 import ./puzzle { Puzzle }
 import ./wording
@@ -28,11 +28,11 @@ pub fn Entry.command(self) -> Text { wording.command(@made.lengths, @seed) }
 // Why a seed is passed over.
 pub type Pass = no_puzzle(Refusal) | repeat | giveaway | too_large
 
-pub type Cause =
-  | named(Pass)
-  | passed_over(List<Pass>)
-  | out_of_seeds
-  | misses_paper(page: Text, stock: Paper, drawn_seed: Int?)
+// A page of a chosen puzzle that's too large for the book's paper. `number` is the puzzle's place
+// in the book, and `drawn_seed` is none if the plan names it.
+pub data Misfit { kind: PageKind, number: Int, command: Text, stock: Paper, drawn_seed: Int? }
+
+pub type Cause = named(Pass) | passed_over(List<Pass>) | out_of_seeds | misses_paper(Misfit)
 
 // A line of the plan that can't have its puzzles.
 pub data Stuck { line: Int, cause: Cause }
@@ -48,6 +48,17 @@ fn Pass.message(self) -> Text {
   }
 }
 
+fn Misfit.message(self) -> Text {
+  page = match @kind {
+    :puzzle => "puzzle {@number}"
+    :key => "the key to puzzle {@number}"
+  }
+
+  advice = if @drawn_seed is some(seed) { "; try a book seed above {seed}" } else { "" }
+  "{page} ({@command}) is too large for {@stock.title} paper, "
+    + "though it fits {deciding_titles(" and ")}{advice}"
+}
+
 pub fn Stuck.message(self) -> Text {
   why = match @cause {
     :named(pass) => "that seed gives {pass.message()}"
@@ -56,21 +67,20 @@ pub fn Stuck.message(self) -> Text {
       "passed over {passes.size} seeds in a row: {tally.join(", and ")}"
     }
     :out_of_seeds => "ran out of seeds, since {Int.max_value()} is the last"
-    :misses_paper(page, stock, drawn_seed) => {
-      advice = if drawn_seed is some(seed) { "; try a book seed above {seed}" } else { "" }
-      "{page} is too large for {stock.title} paper, though it fits {deciding_titles(" and ")}{advice}"
-    }
+    :misses_paper(misfit) => misfit.message()
   }
 
   "line {@line}: {why}"
 }
 
-// All four pages are tried, so that neither the paper nor `--key` changes which puzzles a book has.
-fn fits_on_paper(entry: Entry) -> Bool {
-  paper.deciding.all(stock => {
-    pages.puzzle_on_paper(entry.made, entry.command(), 1, stock) is not none
-      and pages.key_on_paper(entry.made, entry.command(), 1, stock) is not none
-  })
+fn Entry.too_large_page(self, stock: Paper, with_key: Bool) -> PageKind? {
+  pages.too_large_for(stock, @made, @command(), with_key)
+}
+
+// Both pages are tried on every deciding paper, so that neither `--paper` nor `--key` changes which
+// puzzles a book has.
+fn Entry.fits_deciding_papers(self) -> Bool {
+  paper.deciding.all(stock => @too_large_page(stock, with_key: true) is none)
 }
 
 // Whether two puzzles have the same lengths, and the same links between the same letters.
@@ -128,7 +138,7 @@ fn Chosen.add(edit self, line: Line, seed: Int) {
   }
 
   if @entries.any(earlier => entry.repeats(earlier)) { fail Pass.repeat }
-  if not fits_on_paper(entry) { fail Pass.too_large }
+  if not entry.fits_deciding_papers() { fail Pass.too_large }
   @entries.push(entry)
 }
 
@@ -189,22 +199,13 @@ pub fn choose(plan: [Line], book_seed: Int) -> List<Entry> {
 // Fails at the first page that's wanted and doesn't fit on `stock`. No other puzzle can take its
 // place, since a book is the same on every paper.
 pub fn check_fit(entries: [Entry], stock: Paper, with_keys: Bool) {
+  // These were tried as each puzzle was chosen.
   if stock.is_deciding { return }
 
   for index, entry in entries {
-    (number, command) = (index + 1, entry.command())
-    page = if pages.puzzle_on_paper(entry.made, command, number, stock) is none {
-      "puzzle"
-    } else if with_keys and pages.key_on_paper(entry.made, command, number, stock) is none {
-      "the key to puzzle"
-    } else {
-      continue
-    }
-
+    kind = entry.too_large_page(stock, with_keys) else continue
     drawn_seed: Int? = if entry.line.source is :drawn(_) { entry.seed } else { none }
-    fail Stuck {
-      line: entry.line.number,
-      cause: :misses_paper("{page} {number} ({command})", stock, drawn_seed),
-    }
+    misfit = Misfit { kind, number: index + 1, command: entry.command(), stock, drawn_seed }
+    fail Stuck { line: entry.line.number, cause: :misses_paper(misfit) }
   }
 }

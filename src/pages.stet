@@ -245,3 +245,14 @@ pub fn key_on_paper(made: Puzzle, footnote: Str, number: Int, stock: Paper) -> H
 
   none
 }
+
+pub type PageKind = puzzle | key
+
+// Returns the first of a puzzle's pages that can't be put on this paper.
+pub fn too_large_for(stock: Paper, made: Puzzle, footnote: Str, with_key: Bool) -> PageKind? {
+  // A puzzle has no number until the book is in order. Any will do, as a heading takes one line.
+  any_number = 1
+  if puzzle_on_paper(made, footnote, any_number, stock) is none { return :puzzle }
+  if with_key and key_on_paper(made, footnote, any_number, stock) is none { return :key }
+  none
+}

@@ -465,3 +465,15 @@ test "a heap that needs thinner ropes isn't put on paper" {
   stock = each(Paper.all)
   expect puzzle_on_paper(made, "", 1, stock) is none and key_on_paper(made, "", 1, stock) is none
 }
+
+test "a page's number changes nothing but its heading, so it has no say in what fits" {
+  made = maker.make([2, 3], 1)
+  stock = each(Paper.all)
+  pages_numbered = [1, 100].map(number => {
+    [puzzle_on_paper(made, "", number, stock), key_on_paper(made, "", number, stock)].map(
+      svg => (svg else panic("it doesn't fit")).text().replace("Puzzle {number}<", "Puzzle<")
+    )
+  })
+
+  expect pages_numbered[0] == pages_numbered[1]
+}
