@@ -131,13 +131,18 @@ pub fn puzzle_page(made: Puzzle, footnote: Str) -> Text {
 
 // The same as a page of a book, or none if the heap is too large for the paper.
 pub fn puzzle_on_paper(made: Puzzle, footnote: Str, number: Int, stock: Paper) -> Html? {
-  heap = picture(made.pile, plain_looks(made.pile.rings))
-  var page = Sheet.on_paper(stock, "Puzzle {number}", question)
-  ask(edit page, made)
-  page.finish_on_paper(stock, heap, paper.thinnest_rope_in_puzzle, (edit rest) => {
-    rest.show_figures(legend(), legend_scale_on_paper)
-    rest.write(footnote, :footnote)
-  })
+  sheet.on_paper(
+    stock,
+    heading: "Puzzle {number}",
+    title: question,
+    heap: picture(made.pile, plain_looks(made.pile.rings)),
+    thinnest_rope: paper.thinnest_rope_in_puzzle,
+    write_above: (edit page) => ask(edit page, made),
+    write_below: (edit page) => {
+      page.show_figures(legend(), legend_scale_on_paper)
+      page.write(footnote, :footnote)
+    },
+  )
 }
 
 // Lays a chain out flat, in rows of `per_row` rings that snake back and forth. One more ring makes
@@ -192,6 +197,8 @@ fn letter_of(ring: Int, looks: [Look]) -> Text {
 
 pub fn answer_letter(made: Puzzle) -> Text { letter_of(made.answer, plain_looks(made.pile.rings)) }
 
+fn key_title(made: Puzzle, looks: [Look]) -> Text { "Cut Ring {letter_of(made.answer, looks)}" }
+
 fn explain(edit page: Sheet, made: Puzzle, looks: [Look]) {
   page.write("No other cut leaves {wording.pieces(made.lengths)}.", :body)
   for sentence in near_misses(made, looks) { page.write(sentence, :body) }
@@ -218,7 +225,7 @@ pub fn key_page(made: Puzzle, footnote: Str) -> Text {
   zoom = zoom_for(heap)
   per_row = (9.0 * zoom).to_int() else panic("the heap has a finite size")
 
-  var page = Sheet("Cut Ring {letter_of(made.answer, looks)}")
+  var page = Sheet(key_title(made, looks))
   explain(edit page, made, looks)
   page.show(heap)
   show_freed(edit page, made, looks, per_row, chain_scale / zoom)
@@ -231,14 +238,19 @@ pub fn key_on_paper(made: Puzzle, footnote: Str, number: Int, stock: Paper) -> H
   looks = key_looks(made)
   heap = picture(made.pile, looks)
   for layout in KeyLayout.all {
-    var page =
-      Sheet.on_paper(stock, "Key to Puzzle {number}", "Cut Ring {letter_of(made.answer, looks)}")
-    explain(edit page, made, looks)
     per_row = layout.per_row * stock.width / Paper.a4.width
-    finished = page.finish_on_paper(stock, heap, layout.thinnest_in_heap, (edit rest) => {
-      show_freed(edit rest, made, looks, per_row, layout.chain_scale)
-      rest.write(footnote, :footnote)
-    })
+    finished = sheet.on_paper(
+      stock,
+      heading: "Key to Puzzle {number}",
+      title: key_title(made, looks),
+      heap,
+      thinnest_rope: layout.thinnest_in_heap,
+      write_above: (edit page) => explain(edit page, made, looks),
+      write_below: (edit page) => {
+        show_freed(edit page, made, looks, per_row, layout.chain_scale)
+        page.write(footnote, :footnote)
+      },
+    )
 
     if finished is not none { return finished }
   }

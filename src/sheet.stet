@@ -48,23 +48,6 @@ pub fn Sheet.new(title: Str) -> Sheet {
   sheet
 }
 
-// A page of a book, with `heading` above its title. It's all column, as the margins lie outside it.
-pub fn Sheet.on_paper(stock: Paper, heading: Str, title: Str) -> Sheet {
-  width = F64(stock.width)
-  var sheet = Sheet {
-    title,
-    width,
-    column: width,
-    setting: stock.setting,
-    smallest_letter: paper.smallest_letter,
-    filled: 0.0,
-  }
-
-  sheet.write(heading, :heading)
-  sheet.write(title, :title)
-  sheet
-}
-
 pub fn Sheet.write(edit self, text: Str, style: Style) {
   font = font_of(@setting, style)
   for line in @setting.lines(text, style) {
@@ -143,28 +126,50 @@ pub fn Sheet.svg(self, zoom: F64) -> Text {
   page.xml()
 }
 
-// Ends a page of a book. `write_rest` adds what goes below the heap, which gets the room that's
-// left. Returns the page's SVG, or none if that makes the heap's ropes too thin.
-pub fn Sheet.finish_on_paper(
-  take self,
+// Returns a page of a book as SVG. The heap gets the room that `write_above` and `write_below`
+// leave it. Returns none if its ropes would then be thinner than `thinnest_rope`.
+pub fn on_paper(
   stock: Paper,
+  heading: Str,
+  title: Str,
   heap: Picture,
   thinnest_rope: Int,
-  write_rest: fn(edit Sheet),
+  write_above: fn(edit Sheet),
+  write_below: fn(edit Sheet),
 ) -> Html? {
-  var trial = Sheet { ..self, filled: @filled + @setting.heap_gap }
-  write_rest(edit trial)
-  room = Extent { width: stock.width, height: stock.height - rounded_up(trial.filled) }
+  // The page is all column, as the margins lie outside it.
+  var page = Sheet {
+    title,
+    width: F64(stock.width),
+    column: F64(stock.width),
+    setting: stock.setting,
+    smallest_letter: paper.smallest_letter,
+    filled: 0.0,
+  }
+
+  page.write(heading, :heading)
+  page.write(title, :title)
+  write_above(edit page)
+
+  room = Extent { width: stock.width, height: stock.height - page.height_without_heap(write_below) }
   needed = Extent { width: rounded_up(heap.size.x), height: rounded_up(heap.size.y) }
   scale = try paper.heap_scale(needed, room, thinnest_rope)
+  page.show_centered(heap, F64(scale) / 1000.0, F64(room.height))
+  write_below(edit page)
 
-  @show_centered(heap, F64(scale) / 1000.0, F64(room.height))
-  write_rest(edit self)
   """
     <svg xmlns="http://www.w3.org/2000/svg" width="{millimeters(stock.width)}mm" height="{millimeters(stock.height)}mm" viewBox="0 0 {stock.width} {stock.height}" font-family="Georgia, 'Times New Roman', serif">
-    <title>{@title}</title>
-    {@parts}</svg>
+    <title>{title}</title>
+    {page.parts}</svg>
     """
+}
+
+// What goes below a heap has to be measured before the heap can be sized, and can't be placed until
+// after. So it's written first on a copy of the page, which is thrown away.
+fn Sheet.height_without_heap(self, write_below: fn(edit Sheet)) -> Int {
+  var trial = Sheet { ..self, filled: @filled + @setting.heap_gap }
+  write_below(edit trial)
+  rounded_up(trial.filled)
 }
 
 fn rounded_up(length: F64) -> Int {
