@@ -1,8 +1,6 @@
 import cli
-import file_details
 import io
 import system
-import unix { FileInfo }
 import ./book { Book }
 import ./book_plan
 import ./choice
@@ -13,6 +11,7 @@ import ./pages
 import ./paper { Paper }
 import ./puzzle { Puzzle }
 import ./request
+import ./saving
 import ./wording
 
 // Makes a puzzle: which ring in a heap should be cut, to leave chains of these lengths?
@@ -46,52 +45,16 @@ const usual_lengths: List<Length> = [3, 3, 3]
 // A random seed is printed on the page, so it's short enough to type.
 const random_seeds = 1_000_000
 
-type SameFile {}
-type OnlyTrying {}
-
-// The puzzle has been written, and then its key failed.
-type LostKey { reason: io.Error }
-
-fn LostKey.message(self) -> LogLine { "{@reason}; the puzzle was written, but its key wasn't" }
-
-fn save(out: Path?, key: Path?, puzzle_text: fn() -> Text, key_text: fn() -> Text) {
-  // The answer mustn't take the puzzle's place. A printed puzzle may be going to a file too.
-  printed: Path = "/dev/stdout"
-  if key is some(path) {
-    if io.is_same_file(out else printed, path) { fail SameFile {} }
-    check_can_save(path)
-  }
-
-  io.save_or_print(out, add => add(puzzle_text()))
-  key_path = key else return
-  save_key(out, key_path, key_text()) catch io.Error(reason) { fail LostKey { reason } }
-}
-
-fn save_key(out: Path?, key: Path, text: Str) {
-  // Two names for a new file only show themselves now that it exists.
-  if out is some(path) and io.is_same_file(path, key) {
-    io.remove(file_details.resolve_link(path))
-    fail SameFile {}
-  }
-
-  // If the reader of standard output has gone, `save_or_print` ends the program without a word.
-  if io.stat(key)?.kind is some(:pipe | :socket) and io.is_same_file("/dev/stdout", key) {
-    io.write_stdout(text)
-  } else {
-    io.save_or_print(key, add => add(text))
-  }
-}
-
-// Begins a save and drops it, so it fails as a real one would but changes nothing.
-fn check_can_save(path: Path) {
-  // A named pipe's reader would take that for the whole page, so one that would open is left alone.
-  is_pipe = io.stat(path)?.kind == :pipe
-  if is_pipe and FileInfo.check_access(path, :write) is not :failed(_) { return }
-
-  io.save_or_print(path, _ => fail OnlyTrying {}) catch OnlyTrying(_) {}
-}
-
 fn refuse(message: LogLine) -> u8 { cli.report(cli.invalid("rings", message)) }
+
+// `same_place` is the message for two names that lead to one file.
+fn report_unsaved(failure: saving.Failure, same_place: LogLine) -> u8 {
+  match failure {
+    :same_place => refuse(same_place)
+    :unwritten(reason) => io.report(3, "rings: {reason}")
+    :lost_key(reason) => io.report(3, "rings: {reason}; the puzzle was written, but its key wasn't")
+  }
+}
 
 // Returns the puzzle of the seed that's named, or else of a random one, and that seed.
 fn choose_one(lengths: [Length], named: Int?) -> (Puzzle, Int) {
@@ -119,44 +82,25 @@ fn make_one(words: [Text], named: Int?, out: Path?, key: Path?) -> u8 {
   }
 
   command = wording.command(made.lengths, seed)
-  save(
+  saving.save(
     out,
     key,
     () => pages.puzzle_page(made, command),
     () => pages.key_page(made, command),
-  ) catch e {
-    return match e {
-      SameFile(_) => refuse("--key names the puzzle's own file")
-      LostKey(lost) => io.report(3, "rings: {lost.message()}")
-      io.Error(reason) => io.report(3, "rings: {reason}")
-    }
+  ) catch failure {
+    return report_unsaved(failure, "--key names the puzzle's own file")
   }
 
   0
 }
 
-// Says which two of a book's places are the same, if any are. They're compared before the plan is
-// read, since reading from the list's own pipe would never end.
-fn clash(plan: Path, out: Path, key: Path?) -> LogLine? {
-  var places: List<(Str, Path)> = [("--book", plan), ("--out", out)]
-  if key is some(path) { places.push(("--key", path)) }
-  places.push(("the printed list", "/dev/stdout"))
-  for at, (name, path) in places {
-    for (earlier_name, earlier) in places[..at] {
-      if io.is_same_file(earlier, path) {
-        return "{system.unquoted_line("{earlier_name} and {name}")} lead to the same place"
-      }
-    }
-  }
-
-  none
-}
-
 fn make_book(plan: Path, seed: Int, stock: Paper, out: Path, key: Path?) -> u8 {
   // A plan that can't be looked at would otherwise pass for a file that can't be saved.
   _ = io.stat(plan) catch e { return io.report(2, "rings: {e}") }
-  same = clash(plan, out, key) catch e { return io.report(3, "rings: {e}") }
-  if same is some(message) { return refuse(message) }
+  clash = saving.find_book_clash(plan, out, key) catch e { return io.report(3, "rings: {e}") }
+  if clash is some((first, second)) {
+    return refuse(system.unquoted_line("{first} and {second} lead to the same place"))
+  }
 
   lines = book_plan.read(io.read(plan).utf8_lossy()) catch e {
     return match e {
@@ -174,17 +118,11 @@ fn make_book(plan: Path, seed: Int, stock: Paper, out: Path, key: Path?) -> u8 {
   }
 
   made = Book { seed, entries }
-  {
-    save(out, key, () => made.puzzles(stock), () => made.keys(stock))
-    io.write_stdout(made.list())
-  } catch e {
-    return match e {
-      SameFile(_) => refuse("--out and --key lead to the same place")
-      LostKey(lost) => io.report(3, "rings: {lost.message()}")
-      io.Error(reason) => io.report(3, "rings: {reason}")
-    }
+  saving.save(out, key, () => made.puzzles(stock), () => made.keys(stock)) catch failure {
+    return report_unsaved(failure, "--out and --key lead to the same place")
   }
 
+  io.write_stdout(made.list()) catch e { return io.report(3, "rings: {e}") }
   0
 }
 
