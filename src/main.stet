@@ -1,3 +1,4 @@
+// Reads the command line, runs the job that it asks for, and turns each failure into an exit code.
 import cli
 import io
 import system
@@ -6,12 +7,11 @@ import ./book_plan
 import ./choice
 import ./links { Length }
 import ./maker
-import ./outlines
 import ./pages
 import ./paper { Paper }
-import ./puzzle { Puzzle }
 import ./request
 import ./saving
+import ./single
 import ./wording
 
 // Makes a puzzle: which ring in a heap should be cut, to leave chains of these lengths?
@@ -42,8 +42,12 @@ Options is cli.Cli {
 
 const usual_lengths: List<Length> = [3, 3, 3]
 
-// A random seed is printed on the page, so it's short enough to type.
-const random_seeds = 1_000_000
+// The exit codes. `cli.report` gives `bad_input` too, for a wrong command line.
+const no_puzzle: u8 = 1
+const bad_input: u8 = 2
+const cant_write: u8 = 3
+
+fn report(code: u8, reason: LogLine) -> u8 { io.report(code, "rings: {reason}") }
 
 fn refuse(message: LogLine) -> u8 { cli.report(cli.invalid("rings", message)) }
 
@@ -51,34 +55,16 @@ fn refuse(message: LogLine) -> u8 { cli.report(cli.invalid("rings", message)) }
 fn report_unsaved(failure: saving.Failure, same_place: LogLine) -> u8 {
   match failure {
     :same_place => refuse(same_place)
-    :unwritten(reason) => io.report(3, "rings: {reason}")
-    :lost_key(reason) => io.report(3, "rings: {reason}; the puzzle was written, but its key wasn't")
-  }
-}
-
-// Returns the puzzle of the seed that's named, or else of a random one, and that seed.
-fn choose_one(lengths: [Length], named: Int?) -> (Puzzle, Int) {
-  proved require 1 <= lengths.size <= 20 and lengths.sum() <= 400
-  claim if succeeds {
-    maker.make(lengths, result.1) returns alone and identical(alone, result.0)
-  }
-
-  claim if succeeds {
-    if named is some(seed) { result.1 == seed } else { outlines.keeps_its_secret(result.0) }
-  }
-
-  loop {
-    seed = named else Random.below(random_seeds)
-    made = maker.make(lengths, seed)
-    if named is not none or not outlines.is_giveaway(made) { return (made, seed) }
+    :unwritten(reason) => report(cant_write, "{reason}")
+    :lost_key(reason) => report(cant_write, "{reason}; the puzzle was written, but its key wasn't")
   }
 }
 
 fn make_one(words: [Text], named: Int?, out: Path?, key: Path?) -> u8 {
   wanted = request.read_lengths(words) catch problem { return refuse(problem.message) }
   lengths = if wanted.is_empty() { usual_lengths } else { wanted }
-  (made, seed) = choose_one(lengths, named) catch refusal {
-    return io.report(1, "rings: {refusal.message}")
+  (made, seed) = single.choose(lengths, named) catch refusal {
+    return report(no_puzzle, refusal.message)
   }
 
   command = wording.command(made.lengths, seed)
@@ -96,16 +82,16 @@ fn make_one(words: [Text], named: Int?, out: Path?, key: Path?) -> u8 {
 
 fn make_book(plan: Path, seed: Int, stock: Paper, out: Path, key: Path?) -> u8 {
   // A plan that can't be looked at would otherwise pass for a file that can't be saved.
-  _ = io.stat(plan) catch e { return io.report(2, "rings: {e}") }
-  clash = saving.find_book_clash(plan, out, key) catch e { return io.report(3, "rings: {e}") }
+  _ = io.stat(plan) catch e { return report(bad_input, "{e}") }
+  clash = saving.find_book_clash(plan, out, key) catch e { return report(cant_write, "{e}") }
   if clash is some((first, second)) {
     return refuse(system.unquoted_line("{first} and {second} lead to the same place"))
   }
 
   lines = book_plan.read(io.read(plan).utf8_lossy()) catch e {
     return match e {
-      book_plan.BadPlan(bad) => io.report(2, "rings: {bad.message()}")
-      io.Error(reason) => io.report(2, "rings: {reason}")
+      book_plan.BadPlan(bad) => report(bad_input, bad.message())
+      io.Error(reason) => report(bad_input, "{reason}")
     }
   }
 
@@ -114,7 +100,7 @@ fn make_book(plan: Path, seed: Int, stock: Paper, out: Path, key: Path?) -> u8 {
     choice.check_fit(chosen, stock, with_keys: key is not none)
     chosen
   } catch stuck {
-    return io.report(1, "rings: {system.unquoted_line(stuck.message())}")
+    return report(no_puzzle, system.unquoted_line(stuck.message()))
   }
 
   made = Book { seed, entries }
@@ -122,7 +108,7 @@ fn make_book(plan: Path, seed: Int, stock: Paper, out: Path, key: Path?) -> u8 {
     return report_unsaved(failure, "--out and --key lead to the same place")
   }
 
-  io.write_stdout(made.list()) catch e { return io.report(3, "rings: {e}") }
+  io.write_stdout(made.list()) catch e { return report(cant_write, "{e}") }
   0
 }
 
@@ -136,6 +122,6 @@ fn main() -> u8 {
 
   if not options.lengths.is_empty() { return refuse("with --book, the lengths go in the plan") }
   book_path = out else return refuse("--book needs --out")
-  seed = options.seed else Random.below(random_seeds)
+  seed = options.seed else maker.random_seed()
   make_book(plan, seed, options.paper else :a4, book_path, key)
 }

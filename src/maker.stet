@@ -16,6 +16,9 @@ pub table Refusal | message: LogLine {
   gave_up         | "the search found no readable heap. Try another seed, or fewer or shorter chains"
 }
 
+// A seed is printed on the page, so a random one is short enough to type.
+pub fn random_seed() -> Int { Random.below(1_000_000) }
+
 // The same lengths, in any order, and the same seed always give the same puzzle.
 pub fn make(lengths: [Length], seed: Int) -> Puzzle {
   require not lengths.is_empty()
