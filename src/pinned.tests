@@ -3,7 +3,7 @@
 import codec
 import sha256
 import server/scenarios { read_file, run_command, write_file }
-import ./main
+import ./machine { with_tool }
 
 // Sums up the puzzles' file and the keys' together.
 fn expect_digest(arguments: Str, digest: Str) {
@@ -15,7 +15,7 @@ fn expect_digest(arguments: Str, digest: Str) {
 test "a single puzzle and its key keep every byte" with scenarios {
   set_time_limit(120s)
   (lengths, digest) = each(("2 6", "66784cd114adec47"), ("30", "9ab7888a38ce5184"))
-  scenarios.run(main.main, autostart: false, () => expect_digest(lengths, digest))
+  with_tool(() => expect_digest(lengths, digest))
 }
 
 const small_heaps = "rings 1 1 --seed 1\nrings 6 2 --seed 1\nrings 3 3 3 --seed 1\n"
@@ -34,7 +34,7 @@ test "a book and its keys keep every byte, on each paper" with scenarios {
     (with_a_small_key, "--paper a5", "d2c4dab1717abecd"),
   )
 
-  scenarios.run(main.main, autostart: false, () => {
+  with_tool(() => {
     write_file("plan.txt", plan)
     expect_digest("--book plan.txt {option}", digest)
   })
@@ -42,7 +42,7 @@ test "a book and its keys keep every byte, on each paper" with scenarios {
 
 test "a book whose key has narrowed letters keeps every byte" with scenarios {
   set_time_limit(120s)
-  scenarios.run(main.main, autostart: false, () => {
+  with_tool(() => {
     write_file("plan.txt", "rings 30 --seed 133\n")
     expect_digest("--book plan.txt --paper letter", "74a48764e61d0b81")
     expect (read_file("keys") else "").contains("textLength")
