@@ -1,14 +1,7 @@
 import ./book_plan
 import ./maker
-import ./reader { between, read_page }
-
-fn book_of(plan: Str, seed: Int) -> Book {
-  Book { seed, entries: choice.choose(book_plan.read(plan), seed) }
-}
-
-fn sections(html: Str) -> List<Text> {
-  html.split_text("<section>").list()[1..].map(rest => Text(rest.cut_text("</section>").0))
-}
+import ./reader { between, read_page, sections }
+import ./samples { book_of }
 
 const mixed_plan = "2: 3 2\nrings 6 2 --seed 1\n3: 3 3 3"
 

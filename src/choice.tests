@@ -8,8 +8,12 @@ fn seeds(plan: Str, book_seed: Int) -> List<Int> {
   choose(book_plan.read(plan), book_seed).map(entry => entry.seed)
 }
 
-fn complaint(plan: Str, book_seed: Int) -> Text {
-  _ = seeds(plan, book_seed) catch Stuck(stuck) { return stuck.message() }
+// Returns the message that the book is refused with, or "none".
+fn complaint(plan: Str, book_seed: Int, stock: Paper = :a4, with_keys: Bool = true) -> Text {
+  check_fit(choose(book_plan.read(plan), book_seed), stock, with_keys) catch Stuck(stuck) {
+    return stuck.message()
+  }
+
   "none"
 }
 
@@ -71,41 +75,33 @@ test "a heap is passed over if any one of its four pages doesn't fit" {
   expect seeds("1: {lengths.map(length => "{length}").join(" ")}", seed) == [seed + 1]
 }
 
-fn complaint_on_a5(plan: Str, book_seed: Int, with_keys: Bool) -> Text {
-  check_fit(choose(book_plan.read(plan), book_seed), :a5, with_keys) catch Stuck(stuck) {
-    return stuck.message()
-  }
-
-  "none"
-}
-
 test "a heap that only misses A5 is still chosen, and then the first such one stops an A5 book" {
   set_time_limit(120s)
   plan = "2: 1 1\n\n1: 9\nrings 3 3 3 --seed 2796"
   expect seeds(plan, 9)[2..] == [11, 2796]
-  expect complaint_on_a5(plan, 9, with_keys: each(false, true))
+  expect complaint(plan, 9, :a5, with_keys: each(false, true))
     == "line 3: puzzle 3 (rings 9 --seed 11) is too large for A5 paper, though it fits A4 and letter"
       + "; try a book seed above 11"
 }
 
 test "a key that misses A5 only stops a book whose keys are wanted" {
   plan = "rings 6 6 6 --seed 3"
-  expect complaint_on_a5(plan, 0, with_keys: false) == "none"
-  expect complaint_on_a5(plan, 0, with_keys: true)
+  expect complaint(plan, 0, :a5, with_keys: false) == "none"
+  expect complaint(plan, 0, :a5, with_keys: true)
     .starts_with("line 1: the key to puzzle 1 (rings 6 6 6 --seed 3) is too large for A5")
 }
 
 test "only a drawn page that misses A5 comes with advice, and following it gets past that puzzle" {
   set_time_limit(120s)
   plan = "1: 1 1\n2: {each("6 6 6", "10 10", "1 1 1 1 1 1 1 1 1 1")}"
-  message = complaint_on_a5(plan, each(-9, 2), with_keys: true)
+  message = complaint(plan, each(-9, 2), :a5, with_keys: true)
   command = between(message, "(", ")") else panic("no page was refused")
   (_, some(seed)) = message.cut_text("try a book seed above ") else panic("there's no advice")
   expect command.ends_with("--seed {seed}")
 
   next = (seed.to_int() else panic("not a seed")) + 1
   expect choose(book_plan.read(plan), next).all(entry => entry.command() != command)
-  expect complaint_on_a5(command, 0, with_keys: true).ends_with("though it fits A4 and letter")
+  expect complaint(command, 0, :a5, with_keys: true).ends_with("though it fits A4 and letter")
 }
 
 test "a named puzzle that would be passed over is refused, with the reason" {

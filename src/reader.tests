@@ -57,6 +57,11 @@ fn read_circles(svg: Str) -> List<Circle> {
   })
 }
 
+// Returns the pages in one of a book's files.
+pub fn sections(html: Str) -> List<Text> {
+  html.split_text("<section>").list()[1..].map(rest => Text(rest.cut_text("</section>").0))
+}
+
 pub fn read_page(svg: Str) -> Page {
   [width, height] = numbers_between(svg, `viewBox="0 0 `, `"`) else panic("no view box")
   zoom = attribute(svg, "width") / width

@@ -1,5 +1,8 @@
-// Arrangements that several tests share.
+// Inputs that several tests share.
 import vectors { vec2 }
+import ./book { Book }
+import ./book_plan
+import ./choice
 import ./circle { Circle }
 
 pub fn ring_at(x: Int, y: Int, radius: Int = 100) -> Circle {
@@ -20,4 +23,8 @@ pub fn chosen_pairs(ring_count: Int, choice: Int) -> List<(Int, Int)> {
   }
 
   pairs
+}
+
+pub fn book_of(plan: Str, seed: Int) -> Book {
+  Book { seed, entries: choice.choose(book_plan.read(plan), seed) }
 }

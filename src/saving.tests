@@ -1,11 +1,9 @@
 // Whole runs, on disks that are awkward or failing.
 import server/scenarios { CommandResult, main_host, read_file, run_command, write_file }
-import ./book { Book }
-import ./book_plan
-import ./choice
 import ./machine { everything, with_tool }
 import ./maker
 import ./pages
+import ./samples { book_of }
 
 test "the key never takes the puzzle's place" with scenarios {
   with_tool(() => {
@@ -68,29 +66,38 @@ fn make_places() {
   file_details.chmod("locked", 0o555)
 }
 
+// What a job writes if all goes well. Without `--out`, it prints `puzzles` in place of `list`.
+data Written { puzzles: Text, keys: Text, list: Text = "" }
+
+fn expect_both_saved_or_no_change(job: Str, out: Place?, key: Place, written: fn() -> Written) {
+  var expected = everything()
+  option = if out is some(place) { "--out {place.typed}" } else { "" }
+  ran = run_command("{job} {option} --key {key.typed}")
+
+  if key.leads_to is not none and key.leads_to == out?.leads_to {
+    expect ran is CommandResult { exit_code: 2, stdout: "", .. }
+  } else if not key.is_writable or out?.is_writable == false {
+    expect ran is CommandResult { exit_code: 3, stdout: "", .. }
+  } else {
+    Written { puzzles, keys, list } = written()
+    expect ran == CommandResult { stdout: if out is none { puzzles } else { list } }
+    if out?.leads_to is some(file) { expected[file] = puzzles }
+    if key.leads_to is some(file) { expected[file] = keys }
+  }
+
+  expect everything() == expected
+}
+
 test "wherever the pages go, both are saved or nothing changes" with scenarios {
   set_time_limit(120s)
   key = each(Place.all)
-  out = Place.all.get(each(-1..Place.all.size))
+  out: Place? = if each(false, true) { each(Place.all) } else { none }
   with_tool(() => {
     make_places()
-    var expected = everything()
-    option = if out is some(place) { "--out {place.typed}" } else { "" }
-    ran = run_command("1 1 --seed 1 --key {key.typed} {option}")
-
-    if key.leads_to is not none and key.leads_to == out?.leads_to {
-      expect ran is CommandResult { exit_code: 2, stdout: "", .. }
-    } else if not key.is_writable or out?.is_writable == false {
-      expect ran is CommandResult { exit_code: 3, stdout: "", .. }
-    } else {
-      made = maker.make([1, 1], 1)
-      page = pages.puzzle_page(made, "rings 1 1 --seed 1")
-      expect ran == CommandResult { stdout: if out is none { page } else { "" } }
-      if out?.leads_to is some(file) { expected[file] = page }
-      if key.leads_to is some(file) { expected[file] = pages.key_page(made, "rings 1 1 --seed 1") }
-    }
-
-    expect everything() == expected
+    expect_both_saved_or_no_change("1 1 --seed 1", out, key, () => {
+      (made, command) = (maker.make([1, 1], 1), "rings 1 1 --seed 1")
+      Written { puzzles: pages.puzzle_page(made, command), keys: pages.key_page(made, command) }
+    })
   })
 }
 
@@ -100,21 +107,10 @@ test "wherever a book's files go, both are saved and listed, or nothing changes"
   with_tool(() => {
     make_places()
     write_file("plan.txt", "1: 1 1")
-    var expected = everything()
-    ran = run_command("--book plan.txt --seed 1 --out {out.typed} --key {key.typed}")
-
-    if key.leads_to is not none and key.leads_to == out.leads_to {
-      expect ran is CommandResult { exit_code: 2, stdout: "", .. }
-    } else if not key.is_writable or not out.is_writable {
-      expect ran is CommandResult { exit_code: 3, stdout: "", .. }
-    } else {
-      made = Book { seed: 1, entries: choice.choose(book_plan.read("1: 1 1"), 1) }
-      expect ran == CommandResult { stdout: made.list() }
-      if out.leads_to is some(file) { expected[file] = made.puzzles(:a4) }
-      if key.leads_to is some(file) { expected[file] = made.keys(:a4) }
-    }
-
-    expect everything() == expected
+    expect_both_saved_or_no_change("--book plan.txt --seed 1", out, key, () => {
+      made = book_of("1: 1 1", 1)
+      Written { puzzles: made.puzzles(:a4), keys: made.keys(:a4), list: made.list() }
+    })
   })
 }
 
