@@ -42,7 +42,7 @@ test "the puzzles' file holds no answers" {
   }
 }
 
-test "each file asks for its paper, and needs no other file" {
+test "each of a book's files asks for its paper, and needs no other file" {
   (stock, size) =
     each((Paper.a4, "A4 portrait"), (Paper.letter, "letter portrait"), (Paper.a5, "A5 portrait"))
   book = book_of("1: 1 1", 0)

@@ -1,4 +1,4 @@
-test "both forms are read, with their lengths in order and the numbers of their lines" {
+test "both forms of a plan's line are read, with their lengths in order and the numbers of their lines" {
   expect read("# Warm up\n2: 3 2\n\nrings 5 1 2 --seed -7") == [
     Line { number: 2, lengths: [2, 3], source: :drawn(2) },
     Line { number: 4, lengths: [1, 2, 5], source: :named(-7) },
@@ -52,7 +52,7 @@ test "a bad line is refused by its number, with the reason" {
     ("{huge}: 3 3", :too_many_puzzles),
   ]
 
-  (line, problem) = cases[each(0..cases.size)]
+  (line, problem) = each(cases)
   expect read("1: 3 3\n\n{line}\nworse") fails BadPlan.at_line(3, problem)
 }
 

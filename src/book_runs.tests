@@ -235,7 +235,8 @@ test "a refused A5 book says which seeds get past its puzzle" with scenarios {
   })
 }
 
-test "the two files are the plan's puzzles and keys, on the paper that's asked for" with scenarios {
+test "a book's two files are the plan's puzzles and keys, on the paper that's asked for"
+    with scenarios {
   (option, stock) = each(
     ("", Paper.a4),
     ("--paper a4", Paper.a4),
@@ -301,7 +302,7 @@ test "a book that's refused prints no list and changes no file" with scenarios {
     ("2: 3 3\n", "--book plan.txt -o nodir/book.html -k keys.html", 3, "nodir"),
   ]
 
-  (plan, arguments, exit_code, message) = cases[each(0..cases.size)]
+  (plan, arguments, exit_code, message) = each(cases)
   with_tool(() => {
     write_file("plan.txt", plan)
     for name in ["book.html", "keys.html", "folder/old.txt"] { write_file(name, "old") }

@@ -65,7 +65,7 @@ test "a heap is passed over if any one of its four pages doesn't fit" {
     ([10, 10, 10], 19, [true, true, true, false]),
   ]
 
-  (lengths, seed, fits) = cases[each(0..3)]
+  (lengths, seed, fits) = each(cases)
   made = maker.make(lengths, seed)
   expect fits == [Paper.a4, Paper.letter].flat_map(stock => [
     pages.puzzle_on_paper(made, "note", 1, stock) is not none,
@@ -247,7 +247,7 @@ test "a line may pass over more than 50 seeds, if they aren't in a row" {
     == model([Wish { lengths: [1, 3], count: 50, named: none }], 0).map(seen => seen.seed)
 }
 
-test "so is a book of four chains, where giveaways are common" {
+test "a book of four chains, where giveaways are common, is the one that the slow model chooses" {
   set_time_limit(120s)
   chosen = choose(book_plan.read("4: 1 1 1 1\n4: 1 1 2 2\n4: 2 2 2 2"), 8)
   kinds: List<List<Length>> = [[1, 1, 1, 1], [1, 1, 2, 2], [2, 2, 2, 2]]

@@ -1,9 +1,7 @@
 import ./legible
 import ./links { Length }
 import ./plan
-import ./samples { ring_at }
-
-type Short = Int where 1 <= it <= 6
+import ./samples { Upto6, ring_at }
 
 fn crosses_every_partner(rings: [Circle], links: Links) -> Bool {
   every at, ring in rings {
@@ -12,9 +10,9 @@ fn crosses_every_partner(rings: [Circle], links: Links) -> Bool {
 }
 
 test "an arrangement is legible, and linked rings overlap" (
-  a: Short,
-  b: Short,
-  c: Short,
+  a: Upto6,
+  b: Upto6,
+  c: Upto6,
   seed: u16,
 ) {
   var rng = random.new(seed)

@@ -6,7 +6,7 @@ test "rings that cross steeply, or keep apart, are legible" {
   expect is_legible(venn())
 }
 
-test "rings that coincide, cross at a slant, graze or nearly touch aren't" {
+test "rings that coincide, cross at a slant, graze or nearly touch aren't legible" {
   expect not is_legible([ring_at(0, 0), ring_at(each(0, 70, 169, 200, 231), 0)])
 }
 

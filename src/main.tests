@@ -5,7 +5,7 @@ import ./guesser
 import ./machine { everything, with_tool }
 import ./reader { between, read_page, read_rings }
 
-test "with no arguments it prints a puzzle, whose footnote makes it again" with scenarios {
+test "a run with no arguments prints a puzzle, whose footnote makes it again" with scenarios {
   with_tool(() => {
     first = run_command("")
     expect first.exit_code == 0 and first.stderr == ""
@@ -64,7 +64,7 @@ test "without a seed, runs give different puzzles" with scenarios {
 test "without a seed, a puzzle's outlines leave at least two suspects" with scenarios {
   set_time_limit(120s)
   cases: List<List<Length>> = [[1, 1, 1, 1], [1, 1, 2, 3], [2, 2, 2, 2]]
-  lengths = cases[each(0..3)]
+  lengths = each(cases)
   with_tool(() => {
     for _ in 0..20 {
       page = run_command(lengths.map(length => "{length}").join(" ")).stdout

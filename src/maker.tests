@@ -1,8 +1,6 @@
 import ./knots { link_determinant }
 import ./legible
-import ./samples { chosen_pairs }
-
-type Short = Int where 1 <= it <= 5
+import ./samples { Upto5, chosen_pairs }
 
 // Measures the finished crossings, in another way than the rules that placed them.
 fn expect_readable(pile: Pile) {
@@ -37,7 +35,7 @@ fn expect_sound(made: Puzzle, lengths: [Length]) {
   }
 }
 
-test "the freed chains are true chains that come apart" (a: Short, b: Short, c: Short?, seed: u16) {
+test "the freed chains are true chains that come apart" (a: Upto5, b: Upto5, c: Upto5?, seed: u16) {
   var lengths: List<Length> = [a, b]
   if c is some(third) { lengths.push(third) }
   expect_sound(make(lengths, seed), lengths)
@@ -45,7 +43,7 @@ test "the freed chains are true chains that come apart" (a: Short, b: Short, c: 
 
 test "one chain, many chains and long chains all have puzzles" {
   cases: List<List<Length>> = [[4], [5], [1, 1], [1, 2], [1, 12], [2, 2, 2, 2, 2, 2], [9, 9, 9]]
-  lengths = cases[each(0..7)]
+  lengths = each(cases)
   expect_sound(make(lengths, each(0..3)), lengths)
 }
 
@@ -69,7 +67,7 @@ test "a dozen chains fit around one ring" {
   expect_sound(make(lengths, 1), lengths)
 }
 
-test "so do more than a dozen" {
+test "sixteen chains fit around one ring" {
   set_time_limit(120s)
   lengths = List.filled(16, Length(3))
   expect_sound(make(lengths, 0), lengths)

@@ -1,7 +1,6 @@
 import ./guesser
 import ./maker
-
-type Upto3 = Int where 1 <= it <= 3
+import ./samples { Upto3 }
 
 fn suspect_count(made: Puzzle) -> Int { guesser.suspects(made.pile.rings, made.lengths).size }
 
@@ -15,14 +14,14 @@ test "a giveaway is found, up to four chains of six" {
     ([6, 6, 6, 6], 1, true),
   ]
 
-  (lengths, seed, expected) = cases[each(0..cases.size)]
+  (lengths, seed, expected) = each(cases)
   expect is_giveaway(maker.make(lengths, seed)) == expected
 }
 
 test "a puzzle is a giveaway just when the slow model finds one suspect" {
   set_time_limit(120s)
   cases: List<List<Length>> = [[6], [1, 6], [2, 2, 2], [1, 1, 2, 3], [2, 2, 2, 2], [2, 3, 3, 3]]
-  made = maker.make(cases[each(0..cases.size)], each(0..12))
+  made = maker.make(each(cases), each(0..12))
   expect is_giveaway(made) == (suspect_count(made) == 1)
 }
 
@@ -41,7 +40,7 @@ test "the search finds each of the slow model's suspects" (seed: u16, wanted: [U
 test "a fifth chain or a seventh ring takes a puzzle past what's checked" {
   set_time_limit(120s)
   cases: List<(List<Length>, Int)> = [([2, 2, 2, 2, 2], 4), ([2, 2, 2, 7], 14)]
-  (lengths, seed) = cases[each(0..cases.size)]
+  (lengths, seed) = each(cases)
   made = maker.make(lengths, seed)
   expect suspect_count(made) == 1 and not is_giveaway(made)
 }

@@ -6,9 +6,7 @@ import ./maker
 import ./reader {
   Drawn, Group, Page, between, painted_crossings, painted_links, read_page, read_rings,
 }
-import ./samples { venn }
-
-type Short = Int where 1 <= it <= 5
+import ./samples { Upto5, Upto6, venn }
 
 test "the puzzle's page asks its question, and letters each ring once" {
   page = puzzle_page(maker.make([3, 3, 3], each(0..5)), "a <note>")
@@ -159,30 +157,34 @@ fn expect_key_is_right(lengths: [Length], seed: Int) {
   expect rest.is_empty()
 }
 
-test "a reader who solves the printed puzzle finds what the key shows" (
+test "the key agrees with a reader who solves a printed puzzle of three chains" (
   seed: u16,
-  first: Short,
-  second: Short,
-  third: Short,
+  first: Upto5,
+  second: Upto5,
+  third: Upto5,
 ) {
   expect_key_is_right([first, second, third], seed)
 }
 
-test "so does one who has to leave two chains" (seed: u16, first: Short, second: Short) {
+test "the key agrees with a reader who has to leave two chains" (
+  seed: u16,
+  first: Upto5,
+  second: Upto5,
+) {
   expect_key_is_right([first, second], seed)
 }
 
-test "so does one who has to leave a short chain and a long one, where counting often misleads" (
+test "the key agrees with a reader on a short chain and a long one, where counting often misleads" (
   seed: u16,
-  short: Short,
-  extra: Short,
+  short: Upto5,
+  extra: Upto5,
 ) {
   expect_key_is_right([short, short + extra + 1], seed)
 }
 
-test "so does one whose heap has a loop" {
+test "the key agrees with a reader when the heap has a loop" {
   cases: List<List<Length>> = [[4], [5], [8], [1, 2], [3, 4]]
-  lengths = cases[each(0..5)]
+  lengths = each(cases)
   var loops = 0
   for seed in 0..6 {
     expect_key_is_right(lengths, seed)
@@ -195,10 +197,10 @@ test "so does one whose heap has a loop" {
   expect loops > 0
 }
 
-test "so does one whose letters run past Z, in long chains or many" {
+test "the key agrees with a reader when the letters run past Z, in long chains or many" {
   set_time_limit(120s)
   cases: List<List<Length>> = [[26], [13, 40], [1, 1, 2, 2, 3, 3, 3, 4, 4, 5, 6]]
-  expect_key_is_right(cases[each(0..3)], each(1, 2))
+  expect_key_is_right(each(cases), each(1, 2))
 }
 
 test "a key can name several rings, with both faults, and AA comes after Y" {
@@ -247,7 +249,7 @@ fn expect_tidy(page: Page) {
 test "every picture and line of text is on the page, and clear of the others" {
   set_time_limit(120s)
   cases: List<List<Length>> = [[1, 1], [9], [3, 3, 3], [1, 2, 3, 4, 5, 6], [9, 10, 25], [2, 90]]
-  made = maker.make(cases[each(0..6)], 1)
+  made = maker.make(each(cases), 1)
   expect_tidy(read_page(puzzle_page(made, "a long note ".repeat(20))))
   expect_tidy(read_page(key_page(made, "a long note ".repeat(20))))
 }
@@ -285,7 +287,7 @@ test "the puzzle says what a chain is, and the key why a cut with the right numb
     ([3, 3, 3], 1, "G", []),
   ]
 
-  (lengths, seed, answer, others) = cases[each(0..4)]
+  (lengths, seed, answer, others) = each(cases)
   made = maker.make(lengths, seed)
   key = read_page(key_page(made, ""))
   expect key.lines[0].text == "Cut Ring {answer}"
@@ -399,7 +401,7 @@ fn expect_printable_if_it_fits(lengths: [Length], seed: Int, stock: Paper) -> Bo
   page is not none
 }
 
-test "on paper, a page keeps all that it has, and its heap uses the room that's left" {
+test "on A4 and letter, a page keeps all that it has, and its heap uses the room that's left" {
   set_time_limit(120s)
   cases: List<List<Length>> = [
     [1, 1],
@@ -412,10 +414,10 @@ test "on paper, a page keeps all that it has, and its heap uses the room that's 
     List.filled(12, 1),
   ]
 
-  expect expect_printable_if_it_fits(cases[each(0..8)], 1, each(Paper.a4, Paper.letter))
+  expect expect_printable_if_it_fits(each(cases), 1, each(Paper.a4, Paper.letter))
 }
 
-test "so does one on A5" {
+test "on A5, a page keeps all that it has, and its heap uses the room that's left" {
   set_time_limit(120s)
   cases: List<(List<Length>, Int)> = [
     ([1, 1], 1),
@@ -428,14 +430,14 @@ test "so does one on A5" {
     (List.filled(8, 1), 1),
   ]
 
-  (lengths, seed) = cases[each(0..8)]
+  (lengths, seed) = each(cases)
   expect expect_printable_if_it_fits(lengths, seed, :a5)
 }
 
-test "so does one whose letters lie as close together as they can" {
+test "a page is printable even if its letters lie as close together as they can" {
   set_time_limit(120s)
   cases: List<(List<Length>, Int)> = [([15, 15], 159), ([10, 10, 10], 169), ([30], 133)]
-  (lengths, seed) = cases[each(0..3)]
+  (lengths, seed) = each(cases)
   expect expect_printable_if_it_fits(lengths, seed, each(Paper.a4, Paper.letter))
 }
 
@@ -448,8 +450,6 @@ test "the usual puzzle fits on A5, and so does its key" {
   set_time_limit(120s)
   expect expect_printable_if_it_fits([3, 3, 3], each(0..30), :a5)
 }
-
-type Upto6 = Int where 1 <= it <= 6
 
 test "whatever is put on paper is printable" (seed: u16, lengths: [Upto6; 5], stock: Paper) {
   set_time_limit(120s)

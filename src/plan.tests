@@ -1,4 +1,4 @@
-type Short = Int where 1 <= it <= 6
+import ./samples { Upto6 }
 
 fn first_plan(lengths: [Length], seed: Int) -> Links? {
   var rng = random.new(seed)
@@ -9,7 +9,7 @@ fn first_plan(lengths: [Length], seed: Int) -> Links? {
   none
 }
 
-test "any two chains or more have a plan" (first: Short, second: Short, more: [Short], seed: u16) {
+test "any two chains or more have a plan" (first: Upto6, second: Upto6, more: [Upto6], seed: u16) {
   lengths: List<Length> = ([first, second] + more).map(length => Length(length))
   links = first_plan(lengths, seed) else panic("no plan")
   expect links.ring_count() == lengths.sum(length => Int(length)) + 1
@@ -23,7 +23,7 @@ test "a ring and a pair need a loop, since a line of four can be cut in two plac
 
 test "even the requests with the fewest good plans get one often" {
   cases: List<List<Length>> = [[1, 2], [4], [5]]
-  lengths = cases[each(0..3)]
+  lengths = each(cases)
   var rng = random.new(0), found = 0
   for _ in 0..1000 {
     if plan_links(lengths, edit rng) is not none { found += 1 }

@@ -5,6 +5,11 @@ import ./book_plan
 import ./choice
 import ./circle { Circle }
 
+// Lengths of chains, for generated tests.
+pub type Upto3 = Int where 1 <= it <= 3
+pub type Upto5 = Int where 1 <= it <= 5
+pub type Upto6 = Int where 1 <= it <= 6
+
 pub fn ring_at(x: Int, y: Int, radius: Int = 100) -> Circle {
   Circle { center: vec2(F64(x), F64(y)), radius: F64(radius) }
 }
