@@ -71,13 +71,51 @@ fn other_cuts_named(key: Page) -> List<Text> {
   key.lines.map(line => line.text).filter(text => text.contains("Cutting"))
 }
 
-// Every other cut that a reader could defend by counting has to be answered, and rightly.
-fn expect_other_cuts_are_named(key: Page, shown: [Drawn], lengths: [Length], answer: Int) {
+// What a reader makes of a puzzle's page. Rings are numbered in the order that they're drawn.
+data Solved { lengths: List<Length>, shown: List<Drawn>, links: Links, answer: Int }
+
+fn solve(page: Page, lengths: [Length]) -> Solved {
+  shown = page.groups[0].rings
   links = painted_links(shown)
+  answer = links.only_answer(lengths) else panic("the picture has no single answer")
+  expect links.is_one_piece()
+  Solved { lengths, shown, links, answer }
+}
+
+// A giveaway passes this too. Its suspects are counted in outlines.tests.
+fn expect_false_overlaps_hold_it_together(solved: Solved) {
+  overlaps = Pile { rings: solved.shown.map(ring => ring.circle) }.overlaps()
+  expect Links(solved.shown.size, overlaps).is_one_piece(without: solved.answer)
+  expect overlaps.any(((a, b)) => not solved.links.partners_of(a).has(b))
+}
+
+fn expect_no_ring_is_highlighted(heap: Group) {
+  expect heap.glows.is_empty() and heap.rings.all(ring => ring.color != answer_color)
+}
+
+// The rings are written in the order of their letters, which is from left to right.
+fn expect_letters_in_order(shown: [Drawn]) {
+  expect shown.filter_map(ring => ring.letter)
+    == List.filled_by(shown.size, at => wording.letter(at))
+  expect shown.filter_map(ring => ring.tag).map(tag => tag.center.x).is_sorted()
+}
+
+fn expect_answer_is_named(svg: Str, key: Page, solved: Solved) {
+  letter = solved.shown[solved.answer].letter else panic("a ring has no letter")
+  expect between(svg, "<title>Cut Ring ", "<") == letter
+  expect key.words().contains("No other cut leaves {wording.pieces(solved.lengths)}.")
+  expect key.words().contains("With ring {letter} pulled out") == (solved.lengths.size > 1)
+}
+
+// Every other cut that a reader could defend by counting has to be answered, and rightly.
+fn expect_other_cuts_are_named(key: Page, solved: Solved) {
   var sentences = List<Text>()
-  for cut, ring in shown {
-    left = counter.count_after(links, cut)
-    if cut == answer or left.sizes != lengths.map(length => Int(length)).sorted() { continue }
+  for cut, ring in solved.shown {
+    left = counter.count_after(solved.links, cut)
+    if cut == solved.answer or left.sizes != solved.lengths.map(length => Int(length)).sorted() {
+      continue
+    }
+
     expect left.has_loop or left.has_fork
     letter = ring.letter else panic("a ring has no letter")
     fault = if left.has_loop { "a loop" } else { "a fork" }
@@ -87,65 +125,45 @@ fn expect_other_cuts_are_named(key: Page, shown: [Drawn], lengths: [Length], ans
   expect other_cuts_named(key) == sentences
 }
 
-// Solves the printed puzzle as a reader would, and then holds the key to that.
-fn expect_key_is_right(lengths: [Length], seed: Int) {
-  made = maker.make(lengths, seed)
-  page = read_page(puzzle_page(made, ""))
-  shown = page.groups[0].rings
-  expect page.words().contains("to leave {wording.pieces(lengths)}. Which ring? {definition}")
-  expect_readable(shown)
-
-  crossings = painted_crossings(shown)
-  links = painted_links(shown)
-  answer = links.only_answer(lengths) else panic("the picture has no single answer")
-  expect links.is_one_piece()
-
-  // The outlines don't give the answer away, and nor does a glow or a color.
-  outlines = Pile { rings: shown.map(ring => ring.circle) }.overlaps()
-  expect Links(shown.size, outlines).is_one_piece(without: answer)
-  expect outlines.any(((a, b)) => not links.partners_of(a).has(b))
-  expect page.groups[0].glows.is_empty() and shown.all(ring => ring.color != answer_color)
-
-  // The rings are written in the order of their letters, which is from left to right.
-  expect shown.filter_map(ring => ring.letter)
-    == List.filled_by(shown.size, at => wording.letter(at))
-  expect shown.filter_map(ring => ring.tag).map(tag => tag.center.x).is_sorted()
-
-  svg = key_page(made, "")
-  key = read_page(svg)
-  [heap, ..] = key.groups else panic("the key has no heap")
-  expect between(svg, "<title>Cut Ring ", "<") == shown[answer].letter
-  expect key.words().contains("No other cut leaves {wording.pieces(lengths)}.")
-  expect key.words().contains("With ring {shown[answer].letter else ""} pulled out")
-    == (lengths.size > 1)
-  expect_other_cuts_are_named(key, shown, lengths, answer)
-  expect_tidy(page)
-  expect_tidy(key)
-
-  [glow] = heap.glows else panic("one ring has to glow")
-  expect (glow.center - shown[answer].circle.center).length() < 0.5
-  expect (glow.radius - shown[answer].circle.radius).abs() < 0.5
+fn expect_same_heap(heap: Group, shown: [Drawn]) {
   expect heap.rings.size == shown.size
   for at, ring in heap.rings {
     expect ring.outlines == shown[at].outlines and ring.letter == shown[at].letter
-    expect (ring.color == answer_color) == (at == answer)
   }
+}
 
-  // The freed chains follow, each in a picture of its own.
-  var rest = links.chains_after(answer) else panic("the answer leaves chains")
+fn expect_answer_is_highlighted(heap: Group, solved: Solved) {
+  answer = solved.shown[solved.answer].circle
+  [glow] = heap.glows else panic("one ring has to glow")
+  expect (glow.center - answer.center).length() < 0.5
+  expect (glow.radius - answer.radius).abs() < 0.5
+  for at, ring in heap.rings { expect (ring.color == answer_color) == (at == solved.answer) }
+}
+
+// Returns the freed chains, which follow the key's heap, each in a picture of its own. Their rings
+// are found in the heap by their letters, and have to have the same colors there.
+fn read_freed_chains(key: Page) -> List<Chain> {
+  heap = key.groups[0].rings
+  key.groups[1..].map(group => group.rings.map(ring => {
+    at = heap.find_where(in_heap => in_heap.letter == ring.letter) else panic("an unknown letter")
+    expect ring.color == heap[at].color
+    Int(at)
+  }))
+}
+
+fn expect_freed_chains_are_plain_and_captioned(key: Page, chain_count: Int) {
   for turn, group in key.groups[1..] {
     expect_plain_chain(group.rings)
     expect caption_of(group, key)
-      == if lengths.size == 1 { "What's left" } else { wording.ordinal(turn + 1) }
+      == if chain_count == 1 { "What's left" } else { wording.ordinal(turn + 1) }
+  }
+}
 
-    chain = group.rings.map(ring => {
-      at = shown.find_where(in_heap => in_heap.letter == ring.letter)
-        else panic("an unknown letter")
-      expect ring.color == heap.rings[at].color
-      Int(at)
-    })
-
-    // It's one of the chains that are still in the heap, and none of the others lies on it.
+// Each is one of the chains that are still in the heap, and none of the others lies on it.
+fn expect_chains_lift_off(freed: [Chain], solved: Solved) {
+  crossings = painted_crossings(solved.shown)
+  var rest = solved.links.chains_after(solved.answer) else panic("the answer leaves chains")
+  for chain in freed {
     rest.remove(
       rest.find_where(left => left == chain or left == chain.reversed()) else panic("no such chain")
     )
@@ -155,6 +173,29 @@ fn expect_key_is_right(lengths: [Length], seed: Int) {
   }
 
   expect rest.is_empty()
+}
+
+// Solves the printed puzzle as a reader would, and then holds the key to that.
+fn expect_key_is_right(lengths: [Length], seed: Int) {
+  made = maker.make(lengths, seed)
+  page = read_page(puzzle_page(made, ""))
+  expect page.words().contains("to leave {wording.pieces(lengths)}. Which ring? {definition}")
+  expect_tidy(page)
+  expect_readable(page.groups[0].rings)
+  expect_letters_in_order(page.groups[0].rings)
+  expect_no_ring_is_highlighted(page.groups[0])
+  solved = solve(page, lengths)
+  expect_false_overlaps_hold_it_together(solved)
+
+  svg = key_page(made, "")
+  key = read_page(svg)
+  expect_tidy(key)
+  expect_answer_is_named(svg, key, solved)
+  expect_other_cuts_are_named(key, solved)
+  expect_same_heap(key.groups[0], solved.shown)
+  expect_answer_is_highlighted(key.groups[0], solved)
+  expect_freed_chains_are_plain_and_captioned(key, lengths.size)
+  expect_chains_lift_off(read_freed_chains(key), solved)
 }
 
 test "the key agrees with a reader who solves a printed puzzle of three chains" (
@@ -346,33 +387,37 @@ table size_in_millimeters(stock: Paper) -> (F64, F64) {
   :a5     => (148.0, 210.0)
 }
 
-// Holds a page of a book to the page that the puzzle has alone, and to the paper.
-fn expect_printable(svg: Html, alone: Str, heading: Str, stock: Paper, thinnest: F64) {
-  (page, single) = (read_page(svg.text()), read_page(alone))
+fn expect_same_text(page: Page, single: Page, heading: Str, stock: Paper) {
   expect page.words() == "{heading} {single.words()}"
+  expect page.lines.min_by(line => line.area.low.y)?.text == heading
   if stock == :a5 {
     expect_text_suits_a5(page, single, heading)
   } else {
     expect page.lines.map(line => line.font_size)
       == [28.0] + single.lines.map(line => line.font_size)
   }
+}
 
+fn expect_same_pictures(page: Page, single: Page) {
   expect page.heap() == single.heap()
   expect page.groups[0].glows == single.groups[0].glows
   expect page.groups.map(group => group.rings.map(ring => (ring.letter, ring.color)))
     == single.groups.map(group => group.rings.map(ring => (ring.letter, ring.color)))
-  expect_nothing_collides(page)
-  expect_readable(page.groups[0].rings)
-  expect_letters_of_6_points(page)
-  expect page.lines.min_by(line => line.area.low.y)?.text == heading
+}
 
+fn expect_page_suits_its_paper(page: Page, stock: Paper) {
   (width, height) = size_in_millimeters(stock)
   margins = (vec2(width, height) - page.area.high * page.zoom) * 0.5
   expect 12.0 <= margins.x < 13.0 and 12.0 <= margins.y < 13.0
   expect (page.zoom - 0.185).abs() < 1e-9
-  expect page.groups.all(group => thinnest <= rope_millimeters(group, page) <= 3.0)
+}
 
-  // The heap has the thickest ropes, or is within 6 mm of both sides or of what's above and below.
+// The least room between lines of text that have a heap between them.
+const heap_spacing = 24.0 + 23.0
+
+// The heap has the thickest ropes, or is within 6 mm of both sides or of what's above and below.
+// The foot is at the bottom of the page.
+fn expect_heap_fills_its_room(page: Page) {
   heap = page.groups[0].area
   others = page.groups[1..].map(group => group.area) + page.lines.map(line => line.area)
   above = others.map(area => area.high.y).filter(y => y < heap.low.y).max() else panic("no title")
@@ -383,8 +428,18 @@ fn expect_printable(svg: Html, alone: Str, heading: Str, stock: Paper, thinnest:
   expect (page.area.high.y - page.lines[page.lines.size - 1].area.high.y) * page.zoom < 3.0
 }
 
-// The least room between lines of text that have a heap between them.
-const heap_spacing = 24.0 + 23.0
+// Holds a page of a book to the page that the puzzle has alone, and to the paper.
+fn expect_printable(svg: Html, alone: Str, heading: Str, stock: Paper, thinnest: F64) {
+  (page, single) = (read_page(svg.text()), read_page(alone))
+  expect_same_text(page, single, heading, stock)
+  expect_same_pictures(page, single)
+  expect_nothing_collides(page)
+  expect_readable(page.groups[0].rings)
+  expect_letters_of_6_points(page)
+  expect page.groups.all(group => thinnest <= rope_millimeters(group, page) <= 3.0)
+  expect_page_suits_its_paper(page, stock)
+  expect_heap_fills_its_room(page)
+}
 
 // Returns whether the puzzle and its key both fit.
 fn expect_printable_if_it_fits(lengths: [Length], seed: Int, stock: Paper) -> Bool {
