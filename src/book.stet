@@ -1,6 +1,7 @@
 // A book's two files, and its list.
 import markup
 import ./choice { Entry }
+import ./letters
 import ./pages
 import ./paper { Paper }
 
@@ -9,7 +10,7 @@ pub data Book { seed: Int, entries: List<Entry> }
 pub fn Book.list(self) -> Text {
   var list = "Book seed {@seed}\n"
   for index, entry in @entries {
-    answer = pages.answer_letter(entry.made)
+    answer = letters.answer_letter(entry.made)
     list.add(
       "{index + 1}. {entry.command()}: cut {answer}, false overlaps {entry.false_overlaps}\n"
     )

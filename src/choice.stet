@@ -1,5 +1,6 @@
 // Chooses a book's puzzles, and puts them in order.
 import ./book_plan { Line }
+import ./letters
 import ./maker { Refusal }
 import ./outlines
 import ./pages { PageKind }
@@ -19,7 +20,7 @@ pub type Entry {
 }
   claim @made.lengths.size >= 1 and @made.lengths.size <= 20 and @made.lengths.sum() <= 30
   claim maker.make(@made.lengths, @seed) returns alone and identical(alone, @made)
-  claim @links == pages.lettered_links(@made)
+  claim @links == letters.lettered_links(@made)
   claim if @line.source is :named(named) { @seed == named }
   claim if @line.source is :drawn(_) { outlines.keeps_its_secret(@made) }
 
@@ -134,7 +135,7 @@ fn Chosen.add(edit self, line: Line, seed: Int) {
     seed,
     false_overlaps: puzzle.decoy_count(made.pile),
     line,
-    links: pages.lettered_links(made),
+    links: letters.lettered_links(made),
   }
 
   if @entries.any(earlier => entry.repeats(earlier)) { fail Pass.repeat }

@@ -2,7 +2,7 @@
 import markup
 import vectors { vec2 }
 import ./circle { Circle, Side }
-import ./legible
+import ./letters
 import ./links { Chain }
 import ./paper { Paper, millimeter }
 import ./pile { Pile }
@@ -33,55 +33,16 @@ table KeyLayout | chain_scale: F64 | per_row: Int | thinnest_in_heap: Int {
   tight         | 0.55             | 17           | paper.thinnest_rope_in_key
 }
 
-// Returns the rings in the order of their letters, which run from left to right. They're drawn in
-// that order too, so neither the picture nor its source tells how the heap was built.
-fn reading_order(rings: [Circle]) -> List<Int> {
-  spots = rings.map(ring => legible.label_spot(ring, rings) else panic("the pile is legible"))
-  List.filled_by(rings.size, ring => Int(ring)).sorted_by(ring => (spots[ring].x, spots[ring].y))
-}
-
-// Returns each pair of linked rings by the places of their letters in the alphabet.
-pub fn lettered_links(made: Puzzle) -> Set<(Int, Int)> {
-  spec lettered = reading_order(made.pile.rings)
-  claim every a: Int, b: Int {
-    result.has((a, b))
-      == (0 <= a < b < lettered.size and made.pile.links().are_linked(lettered[a], lettered[b]))
-  }
-
-  links = made.pile.links()
-  order = reading_order(made.pile.rings)
-  var pairs = Set<(Int, Int)>()
-  for a, ring in order {
-    invariant every x: Int, y: Int {
-      pairs.has((x, y))
-        == (0 <= x < y < order.size and links.are_linked(order[x], order[y]) and x < a)
-    }
-
-    for b in a + 1..order.size {
-      invariant every x: Int, y: Int {
-        pairs.has((x, y))
-          == (0 <= x < y < order.size
-            and links.are_linked(order[x], order[y])
-            and (x < a or (x == a and y < b)))
-      }
-
-      if links.partners_of(ring).has(order[b]) { pairs.add((a, b)) }
-    }
-  }
-
-  pairs
-}
-
 // Letters the rings, and gives each the color that's rarest among the rings that it crosses.
 fn plain_looks(rings: [Circle]) -> List<Look> {
   var looks = List<Look>()
-  for index, ring in reading_order(rings) {
+  for index, ring in letters.reading_order(rings) {
     color = rope_colors.min_by(choice => {
       same = looks.filter(look => look.color == choice)
       (same.count(look => rings[look.ring].crosses(rings[ring])), same.size)
     }) else panic("there are colors")
 
-    looks.push(Look { ring, color, letter: wording.letter(index) })
+    looks.push(Look { ring, color, letter: letters.letter(index) })
   }
 
   looks
@@ -173,6 +134,10 @@ fn look_of(ring: Int, looks: [Look]) -> Look {
   looks.first_where(look => look.ring == ring) else panic("every ring has a look")
 }
 
+fn letter_of(ring: Int, looks: [Look]) -> Text {
+  look_of(ring, looks).letter else panic("every ring has a letter")
+}
+
 fn key_looks(made: Puzzle) -> List<Look> {
   plain_looks(made.pile.rings).map(look => {
     match made.chains.find_where(chain => chain.has(look.ring)) {
@@ -187,15 +152,9 @@ fn near_misses(made: Puzzle, looks: [Look]) -> List<Text> {
   links = made.pile.links()
   looks.filter_map(look => {
     fault = try links.near_miss(look.ring, made.lengths)
-    wording.near_miss(look.letter else panic("every ring has a letter"), fault)
+    wording.near_miss(letter_of(look.ring, looks), fault)
   })
 }
-
-fn letter_of(ring: Int, looks: [Look]) -> Text {
-  look_of(ring, looks).letter else panic("every ring has a letter")
-}
-
-pub fn answer_letter(made: Puzzle) -> Text { letter_of(made.answer, plain_looks(made.pile.rings)) }
 
 fn key_title(made: Puzzle, looks: [Look]) -> Text { "Cut Ring {letter_of(made.answer, looks)}" }
 

@@ -1,6 +1,7 @@
 import codec
 import sha256
 import ./counter
+import ./legible
 import ./links { Length, Links }
 import ./maker
 import ./reader {
@@ -96,7 +97,7 @@ fn expect_no_ring_is_highlighted(heap: Group) {
 // The rings are written in the order of their letters, which is from left to right.
 fn expect_letters_in_order(shown: [Drawn]) {
   expect shown.filter_map(ring => ring.letter)
-    == List.filled_by(shown.size, at => wording.letter(at))
+    == List.filled_by(shown.size, at => letters.letter(at))
   expect shown.filter_map(ring => ring.tag).map(tag => tag.center.x).is_sorted()
 }
 
@@ -298,7 +299,7 @@ test "every picture and line of text is on the page, and clear of the others" {
 // Sums up where each lettered ring lies, and which passes over which at each crossing.
 fn fingerprint(made: Puzzle) -> Text {
   looks = plain_looks(made.pile.rings)
-  names = List.filled_by(looks.size, ring => look_of(ring, looks).letter else panic("no letter"))
+  names = List.filled_by(looks.size, ring => letter_of(ring, looks))
   places = looks.map(look => {
     ring = made.pile.rings[look.ring]
     [ring.center.x, ring.center.y, ring.radius].map(value => rope.number(value)).join(" ")

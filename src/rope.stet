@@ -4,6 +4,7 @@ import markup
 import math { pi, tau }
 import ./circle { Circle, Point, Side }
 import ./legible { rope_width }
+import ./letters
 import ./pile { Crossing, Pile }
 
 pub const ink = "#33261a"
@@ -38,8 +39,7 @@ data Stretch { outer: Span, inner: Span }
 // Draws the rings in the order of `looks`, with no letter in a font smaller than `smallest_letter`.
 pub fn draw(pile: Pile, looks: [Look], smallest_letter: F64 = 0.0) -> Html {
   crossings = pile.crossings()
-  spots =
-    pile.rings.map(ring => legible.label_spot(ring, pile.rings) else panic("the pile is legible"))
+  spots = letters.spots_of(pile.rings)
   glows = looks.filter(look => look.glows).map(look => glow(pile.rings[look.ring]))
   Html.join(
     glows + looks.map(look => {

@@ -17,12 +17,6 @@ pub fn ordinal(number: Size) -> Text {
   }
 }
 
-// Returns A to Z, and then AA, AB and so on.
-pub fn letter(index: Size) -> Text {
-  last = "{Char(u8(Int('A') + index % 26))}"
-  if index < 26 { last } else { letter(index / 26 - 1) + last }
-}
-
 // Describes what the cut has to leave, longest chains first.
 pub fn pieces(lengths: [Length]) -> Text {
   require not lengths.is_empty()
