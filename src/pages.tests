@@ -8,6 +8,7 @@ import ./reader {
   Drawn, Group, Page, between, painted_crossings, painted_links, read_page, read_rings,
 }
 import ./samples { Upto5, Upto6, venn }
+import ./svg { number }
 
 test "the puzzle's page asks its question, and letters each ring once" {
   page = puzzle_page(maker.make([3, 3, 3], each(0..5)), "a <note>")
@@ -302,11 +303,11 @@ fn fingerprint(made: Puzzle) -> Text {
   names = List.filled_by(looks.size, ring => letter_of(ring, looks))
   places = looks.map(look => {
     ring = made.pile.rings[look.ring]
-    [ring.center.x, ring.center.y, ring.radius].map(value => rope.number(value)).join(" ")
+    [ring.center.x, ring.center.y, ring.radius].map(value => number(value)).join(" ")
   })
 
   passes = made.pile.crossings().map(crossing => {
-    "{names[crossing.over]} over {names[crossing.under]} at {rope.number(crossing.at.x)}"
+    "{names[crossing.over]} over {names[crossing.under]} at {number(crossing.at.x)}"
   })
 
   digest = codec.hex(sha256.sha256((places + passes.sorted()).join("\n")))

@@ -6,8 +6,8 @@ import ./circle { Circle, Point, Side }
 import ./legible { rope_width }
 import ./letters
 import ./pile { Crossing, Pile }
-
-pub const ink = "#33261a"
+import ./svg { ink, number, outline_width, pair }
+import ./tag
 
 const half_width = F64(rope_width) / 2.0
 
@@ -16,16 +16,6 @@ const gap = 3.5
 
 // The distance between the slanted lines that show the rope's twist.
 const twist_pitch = 9.0
-
-// A letter is written on a white disc with a colored rim. The radius is to the outside of the rim.
-const usual_tag_radius = 14.0
-const tag_rim = 2.0
-
-// As shares of the font's size: how tall a capital is, how wide a W is, and how wide A to E are,
-// which are all that a book's letters have past Z.
-const capital_height = 0.72
-const widest_capital = 0.95
-const usual_capital = 0.72
 
 // How one of a pile's rings is shown.
 pub data Look { ring: Int, color: Text, letter: Text? = none, glows: Bool = false }
@@ -36,8 +26,9 @@ data Span { from: F64, to: F64 }
 // A length of rope. Its ends are slanted, to follow the ropes that it passes under.
 data Stretch { outer: Span, inner: Span }
 
-// Draws the rings in the order of `looks`, with no letter in a font smaller than `smallest_letter`.
-pub fn draw(pile: Pile, looks: [Look], smallest_letter: F64 = 0.0) -> Html {
+// Draws the rings in the order of `looks`. `scale_in_book` is how much the picture will be scaled,
+// if it's for a book.
+pub fn draw(pile: Pile, looks: [Look], scale_in_book: F64? = none) -> Html {
   crossings = pile.crossings()
   spots = letters.spots_of(pile.rings)
   glows = looks.filter(look => look.glows).map(look => glow(pile.rings[look.ring]))
@@ -45,7 +36,11 @@ pub fn draw(pile: Pile, looks: [Look], smallest_letter: F64 = 0.0) -> Html {
     glows + looks.map(look => {
       ring = pile.rings[look.ring]
       unders = crossings.filter(crossing => crossing.under == look.ring)
-      label = tag(look, spots, smallest_letter)
+      label: Html = match look.letter {
+        some(letter) => tag.fit(letter, look.ring, spots, scale_in_book).draw(look.color)
+        none => ""
+      }
+
       draw_ring(ring, stretches_in_view(ring, unders, pile.rings), look.color, label)
     })
   )
@@ -107,7 +102,7 @@ fn draw_ring(ring: Circle, stretches: [Stretch], color: Str, label: Html) -> Htm
     <g class="ring" fill="none" stroke="{ink}">
     <path d="{body}" fill="{color}" stroke="none"/>
     <path d="{twist}" stroke-opacity="0.4"/>
-    <path d="{edges}" stroke-width="1.6"/>
+    <path d="{edges}" stroke-width="{number(outline_width)}"/>
     {label}</g>
 
     """
@@ -142,37 +137,3 @@ fn arc(line: Circle, from: F64, to: F64) -> Text {
 
   path
 }
-
-// Draws a ring's letter, if it has one. `spots` has the place for each ring's.
-fn tag(look: Look, spots: [Point], smallest_letter: F64) -> Html {
-  letter = look.letter else return ""
-  at = spots[look.ring]
-  size = max(smallest_letter, F64(if letter.size == 1 { 18 } else { 26 / letter.size }))
-  width = size * if letter.size == 1 { widest_capital } else { usual_capital * F64(letter.size) }
-  height = size * capital_height
-
-  // The disc grows to hold its letter, but its outline stops short of halfway to another's spot.
-  wanted = max(usual_tag_radius, width.hypot(height) / 2.0 + tag_rim)
-  var radius = wanted
-  for ring, spot in spots {
-    if ring != look.ring { radius = min(radius, (spot - at).length() / 2.0 - 1.0) }
-  }
-
-  // On a disc that was stopped, the letter keeps its height and is set narrower.
-  room = ((2.0 * (radius - tag_rim)).powi(2) - height.powi(2)).sqrt()
-  length: Text? = if radius < wanted { number(room) } else { none }
-  adjust = length.map(_ => "spacingAndGlyphs")
-
-  """
-    <circle cx="{number(at.x)}" cy="{number(at.y)}" r="{short(radius)}" fill="{look.color}" stroke-width="1.6"/>
-    <circle cx="{number(at.x)}" cy="{number(at.y)}" r="{short(radius - tag_rim)}" fill="#fff" stroke="none"/>
-    <text x="{number(at.x)}" y="{number(at.y + 0.35 * size)}" font-size="{short(size)}" textLength="{length}" lengthAdjust="{adjust}" font-family="Helvetica, Arial, sans-serif" font-weight="bold" text-anchor="middle" fill="{ink}" stroke="none">{letter}</text>
-    """
-}
-
-pub fn number(value: F64) -> Text { value.to_fixed(1) }
-
-// A number without its tenths, if it has none.
-fn short(value: F64) -> Text { number(value).trim_suffix(".0") }
-
-fn pair(point: Point) -> Text { "{number(point.x)} {number(point.y)}" }

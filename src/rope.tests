@@ -48,33 +48,6 @@ test "a rope's edges are inked wherever it shows, and no ink strays from it" {
   }
 }
 
-test "a letter fits on its disc, however long the letters run" {
-  letter = each("A", "AA", "AAA")
-  svg = draw(Pile { rings: [ring_at(40, 70)] }, [
-    Look { ring: 0, color: "tan", letter: Text(letter) },
-  ]).xml()
-  [Drawn { lettering: some(area), tag: some(tag), .. }] = read_rings(svg) else panic("no letter")
-  expect (area.low - tag.center).abs().max((area.high - tag.center).abs()).length() < tag.radius
-}
-
-test "the largest letters stay on their discs, and only crowded ones are set narrower" {
-  // The last two rings push the first two's letters together. No heap has any closer than 32.
-  apart = each(0, 4, 20)
-  rings = [ring_at(0, 0), ring_at(232 + apart, 0), ring_at(-140, 0), ring_at(372 + apart, 0)]
-  looks = [0, 1].map(ring => Look { ring, color: "tan", letter: "AA" })
-  svg = draw(Pile { rings }, looks, 21.3).xml()
-  tags = read_rings(svg).map(ring => {
-    Drawn { lettering: some(area), tag: some(tag), .. } = ring else panic("no letter")
-    expect area.high.y - area.low.y > 21.29 and ring.holds_its_letter()
-    tag
-  })
-
-  // Each disc's outline reaches 0.8 past its radius.
-  expect tags[1].center.x - tags[0].center.x == F64(32 + apart)
-  expect tags[0].radius + tags[1].radius + 1.6 < F64(32 + apart)
-  expect svg.contains("textLength") == (apart < 20)
-}
-
 test "a rope is painted all the way round, except where it passes under" {
   pile = maker.make([3, 3, 3], each(0..20)).pile
   crossings = pile.crossings()

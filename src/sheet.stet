@@ -4,7 +4,8 @@ import vectors { vec2 }
 import ./circle { Point }
 import ./paper { Extent, Paper }
 import ./pile { Pile }
-import ./rope { Look, ink, number }
+import ./rope { Look }
+import ./svg { ink, number }
 import ./typesetting { Setting, Style, font_of }
 
 const page_width = 1000.0
@@ -37,7 +38,7 @@ pub type Sheet {
   width: F64 = page_width,
   column: F64 = column_width,
   setting: Setting = :full,
-  smallest_letter: F64 = 0.0,
+  is_in_book: Bool = false,
   parts: List<Html> = [],
   filled: F64 = margin,
 }
@@ -72,10 +73,9 @@ fn Sheet.show_centered(edit self, picture: Picture, scale: F64, height: F64) {
 
 // Draws a picture with its top left corner at `at`.
 fn Sheet.place(edit self, picture: Picture, at: Point, scale: F64) {
-  // Sizes are written in tenths, so this one is rounded up to a tenth.
-  smallest_letter = (@smallest_letter / scale * 10.0).ceil() / 10.0
-  svg = rope.draw(picture.pile, picture.looks, smallest_letter)
-  @parts.push(placed(placed(svg, picture.corner * -1.0, 1.0), at, scale))
+  scale_in_book: F64? = if @is_in_book { scale } else { none }
+  drawn = rope.draw(picture.pile, picture.looks, scale_in_book)
+  @parts.push(placed(placed(drawn, picture.corner * -1.0, 1.0), at, scale))
 }
 
 // Adds figures side by side, in as many rows as they need. Each has to fit in the column.
@@ -143,7 +143,7 @@ pub fn on_paper(
     width: F64(stock.width),
     column: F64(stock.width),
     setting: stock.setting,
-    smallest_letter: paper.smallest_letter,
+    is_in_book: true,
     filled: 0.0,
   }
 
