@@ -22,7 +22,7 @@ pub type Entry {
   claim maker.make(@made.lengths, @seed) returns alone and identical(alone, @made)
   claim @links == letters.lettered_links(@made)
   claim if @line.source is :named(named) { @seed == named }
-  claim if @line.source is :drawn(_) { outlines.keeps_its_secret(@made) }
+  claim if @line.source is :drawn(_) { outlines.has_second_suspect_if_checked(@made) }
 
 pub fn Entry.command(self) -> Text { wording.command(@made.lengths, @seed) }
 
@@ -128,12 +128,12 @@ fn Chosen.add(edit self, line: Line, seed: Int) {
   claim @entries.size == (old @entries).size + if succeeds { 1 } else { 0 }
 
   made = maker.make(line.lengths, seed) catch refusal { fail Pass.no_puzzle(refusal) }
-  if line.source is :drawn(_) and outlines.is_giveaway(made) { fail Pass.giveaway }
+  if line.source is :drawn(_) and outlines.is_known_giveaway(made) { fail Pass.giveaway }
 
   entry = Entry {
     made,
     seed,
-    false_overlaps: puzzle.decoy_count(made.pile),
+    false_overlaps: puzzle.count_false_overlaps(made.pile),
     line,
     links: letters.lettered_links(made),
   }

@@ -1,7 +1,7 @@
 // Proposes heaps until one passes as a puzzle.
 import random { Rng }
 import ./circle { Circle, Side }
-import ./decoys
+import ./shaking
 import ./layout
 import ./links { Length, Links }
 import ./pile { Pile, is_free_clasp }
@@ -34,7 +34,7 @@ pub fn make(lengths: [Length], seed: Int) -> Puzzle {
   for _ in 0..heap_tries {
     links = plan.plan_links(wanted, edit rng) else continue
     var rings = layout.arrange(links, edit rng) else continue
-    decoys.add_decoys(edit rings, links, edit rng)
+    shaking.add_false_overlaps(edit rings, links, edit rng)
     pile = stack(rings, links, edit rng) else continue
     return Puzzle(pile, wanted) catch _ { continue }
   }

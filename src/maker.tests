@@ -76,7 +76,7 @@ test "sixteen chains fit around one ring" {
 // A blind guess among ten rings would be right six times.
 test "picking the busiest, the largest or the most central ring seldom finds the answer" {
   set_time_limit(120s)
-  var busiest = 0, largest = 0, central = 0, decoy_total = 0
+  var busiest = 0, largest = 0, central = 0, false_overlaps = 0
   for seed in 0..60 {
     made = make([3, 3, 3], seed)
     rings = made.pile.rings
@@ -90,11 +90,11 @@ test "picking the busiest, the largest or the most central ring seldom finds the
       central += 1
     }
 
-    decoy_total += puzzle.decoy_count(made.pile)
+    false_overlaps += puzzle.count_false_overlaps(made.pile)
   }
 
   expect busiest <= 15 and largest <= 15 and central <= 15
-  expect decoy_total >= 60 * 8
+  expect false_overlaps >= 60 * 8
 }
 
 // These seeds once ran out of tries, because the loop that this puzzle needs was seldom planned.

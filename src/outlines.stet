@@ -32,16 +32,16 @@ spec fn is_suspect(made: Puzzle, ring: Int) -> Bool {
 
 // Whether a puzzle has a second suspect, or is too large to be checked. The limits are repeated as
 // numbers, so that lowering one above is noticed.
-pub spec fn keeps_its_secret(made: Puzzle) -> Bool {
+pub spec fn has_second_suspect_if_checked(made: Puzzle) -> Bool {
   made.lengths.size > 4 or made.lengths.any(length => length > 6) or any first: Int, second: Int {
     first != second and is_suspect(made, first) and is_suspect(made, second)
   }
 }
 
-// Returns false for a puzzle that's too large to be checked. The search only proposes lines, and
-// `is_split` decides.
-pub fn is_giveaway(made: Puzzle) -> Bool {
-  claim result or keeps_its_secret(made)
+// Whether a puzzle is small enough to be checked, and has just one suspect. The search only
+// proposes lines, and `is_split` decides.
+pub fn is_known_giveaway(made: Puzzle) -> Bool {
+  claim result or has_second_suspect_if_checked(made)
 
   if made.lengths.size > max_chains or made.lengths.any(length => length > max_length) {
     return false

@@ -15,14 +15,14 @@ test "a giveaway is found, up to four chains of six" {
   ]
 
   (lengths, seed, expected) = each(cases)
-  expect is_giveaway(maker.make(lengths, seed)) == expected
+  expect is_known_giveaway(maker.make(lengths, seed)) == expected
 }
 
 test "a puzzle is a giveaway just when the slow model finds one suspect" {
   set_time_limit(120s)
   cases: List<List<Length>> = [[6], [1, 6], [2, 2, 2], [1, 1, 2, 3], [2, 2, 2, 2], [2, 3, 3, 3]]
   made = maker.make(each(cases), each(0..12))
-  expect is_giveaway(made) == (suspect_count(made) == 1)
+  expect is_known_giveaway(made) == (suspect_count(made) == 1)
 }
 
 test "the search finds each of the slow model's suspects" (seed: u16, wanted: [Upto3; 4]) {
@@ -42,5 +42,5 @@ test "a fifth chain or a seventh ring takes a puzzle past what's checked" {
   cases: List<(List<Length>, Int)> = [([2, 2, 2, 2, 2], 4), ([2, 2, 2, 7], 14)]
   (lengths, seed) = each(cases)
   made = maker.make(lengths, seed)
-  expect suspect_count(made) == 1 and not is_giveaway(made)
+  expect suspect_count(made) == 1 and not is_known_giveaway(made)
 }

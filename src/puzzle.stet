@@ -15,12 +15,13 @@ pub type Puzzle {
   claim lifts_in_order(@pile.crossings(), @chains)
   claim @pile.is_untangled()
   claim legible.is_legible(@pile.rings)
-  claim is_misleading(@pile, @answer)
+  claim count_false_overlaps(@pile) > 0
+  claim looks_whole_without(@pile, @answer)
 
-pub type Flaw = illegible | already_apart | no_single_answer | tangled | woven | obvious
+pub type Flaw = illegible | already_apart | no_single_answer | tangled | woven | too_few_overlaps
 
 // Returns how many pairs of rings overlap without being linked.
-pub fn decoy_count(pile: Pile) -> Size {
+pub fn count_false_overlaps(pile: Pile) -> Size {
   claim (result > 0) == any (upper, lower) in pile.overlaps() { not pile.passes_over(lower, upper) }
 
   links = pile.links()
@@ -31,9 +32,10 @@ pub fn decoy_count(pile: Pile) -> Size {
   pile.overlaps().count(((upper, lower)) => not links.partners_of(upper).has(lower))
 }
 
-// Whether the outlines alone would hide the answer, as the heap still looks whole without it.
-fn is_misleading(pile: Pile, answer: Int) -> Bool {
-  decoy_count(pile) > 0 and Links(pile.rings.size, pile.overlaps()).is_one_piece(without: answer)
+// Whether the other rings all hang together, going by their overlaps. The outlines may still give
+// the answer away, which outlines.stet looks for.
+fn looks_whole_without(pile: Pile, ring: Int) -> Bool {
+  Links(pile.rings.size, pile.overlaps()).is_one_piece(without: ring)
 }
 
 pub fn Puzzle.new(take pile: Pile, lengths: [Length]) -> Puzzle {
@@ -49,7 +51,9 @@ pub fn Puzzle.new(take pile: Pile, lengths: [Length]) -> Puzzle {
   freed = links.chains_after(answer) else panic("the answer leaves chains")
   chains = freed.sorted_by(chain => chain.min() else panic("a chain has a ring"))
   if not lifts_in_order(pile.crossings(), chains) { fail Flaw.woven }
-  if not is_misleading(pile, answer) { fail Flaw.obvious }
+  if count_false_overlaps(pile) == 0 or not looks_whole_without(pile, answer) {
+    fail Flaw.too_few_overlaps
+  }
 
   Puzzle { pile, lengths, answer, chains }
 }

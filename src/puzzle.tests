@@ -15,7 +15,7 @@ fn clasped(rings: [Circle], pairs: [(Int, Int)]) -> Pile {
 test "a ring that holds two others, which lie on each other, is a puzzle" {
   made = Puzzle(clasped(venn(), [(0, 1), (1, 2)]), [1, 1])
   expect made.answer == 1 and made.chains == [[0], [2]]
-  expect decoy_count(made.pile) == 1
+  expect count_false_overlaps(made.pile) == 1
 }
 
 test "a heap that's hard to read is refused" {
@@ -47,7 +47,7 @@ test "chains that each lie on the other are refused" {
   expect Puzzle(clasped(rings, [(0, 2), (2, 3), (2, 4), (1, 4)]), [1, 3]) fails :woven
 }
 
-test "a heap whose outlines show the answer is refused" {
+test "a heap with no false overlap is refused" {
   row = [ring_at(0, 0), ring_at(150, 0), ring_at(300, 0)]
-  expect Puzzle(clasped(row, [(0, 1), (1, 2)]), [1, 1]) fails :obvious
+  expect Puzzle(clasped(row, [(0, 1), (1, 2)]), [1, 1]) fails :too_few_overlaps
 }

@@ -12,12 +12,16 @@ pub fn choose(lengths: [Length], named: Int?) -> (Puzzle, Int) {
   }
 
   claim if succeeds {
-    if named is some(seed) { result.1 == seed } else { outlines.keeps_its_secret(result.0) }
+    if named is some(seed) {
+      result.1 == seed
+    } else {
+      outlines.has_second_suspect_if_checked(result.0)
+    }
   }
 
   loop {
     seed = named else maker.random_seed()
     made = maker.make(lengths, seed)
-    if named is not none or not outlines.is_giveaway(made) { return (made, seed) }
+    if named is not none or not outlines.is_known_giveaway(made) { return (made, seed) }
   }
 }

@@ -8,7 +8,7 @@ test "shaking keeps the heap legible and its links in place, and adds overlaps" 
     links = plan.plan_links([3, 3, 4], edit rng) else continue
     var rings = layout.arrange(links, edit rng) else panic("it jammed")
     before += Pile { rings }.overlaps().size
-    add_decoys(edit rings, links, edit rng)
+    add_false_overlaps(edit rings, links, edit rng)
     after += Pile { rings }.overlaps().size
 
     expect legible.is_legible(rings)

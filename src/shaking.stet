@@ -1,4 +1,4 @@
-// Adds misleading overlaps, by shaking an arrangement until it settles into a close heap. This is
+// Adds false overlaps, by shaking an arrangement until it settles into a close heap. This is
 // simulated annealing, in which every move keeps the planned overlaps and keeps the heap legible.
 import math { tau }
 import random { Rng }
@@ -22,7 +22,7 @@ const pull_distance = 130.0
 
 type Shaker { links: Links, chain_of: List<Int?> }
 
-pub fn add_decoys(edit rings: List<Circle>, links: Links, edit rng: Rng) {
+pub fn add_false_overlaps(edit rings: List<Circle>, links: Links, edit rng: Rng) {
   chains = links.chains_after(holder) else panic("the plan leaves chains")
   shaker = Shaker {
     links,
