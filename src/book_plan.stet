@@ -9,7 +9,7 @@ const max_total_length = 30
 pub type Source = drawn(count: Int) | named(seed: Int)
 
 // `number` counts every line of the file from 1, and `lengths` are in ascending order.
-pub type Line {
+pub type PlanLine {
   pub readonly number: Int,
   pub readonly lengths: List<Length>,
   pub readonly source: Source,
@@ -17,7 +17,7 @@ pub type Line {
   claim 1 <= @lengths.size <= 20 and @lengths.sum() <= 30 and @lengths.is_sorted()
   claim if @source is :drawn(count) { count >= 1 }
 
-pub fn Line.puzzle_count(self) -> Int {
+pub fn PlanLine.puzzle_count(self) -> Int {
   match @source {
     :drawn(count) => count
     :named(_) => 1
@@ -52,10 +52,10 @@ pub fn BadPlan.message(self) -> LogLine {
   }
 }
 
-pub fn read(text: Str) -> List<Line> {
+pub fn read(text: Str) -> List<PlanLine> {
   claim if succeeds { 1 <= result.sum(line => line.puzzle_count()) <= 100 }
 
-  var lines = List<Line>(), room = max_puzzles
+  var lines = List<PlanLine>(), room = max_puzzles
   for index, written in text.lines() {
     if written.is_blank() or written.trim().starts_with("#") { continue }
 
@@ -70,16 +70,16 @@ pub fn read(text: Str) -> List<Line> {
   lines
 }
 
-fn read_line(text: Str, number: Int) -> Line {
+fn read_line(text: Str, number: Int) -> PlanLine {
   if text.cut(':') is (count, some(lengths)) {
     source = Source.drawn(read_count(count.trim()))
-    return Line { number, lengths: read_lengths(lengths.words().list()), source }
+    return PlanLine { number, lengths: read_lengths(lengths.words().list()), source }
   }
 
   words = text.words().list()
   ["rings", .., "--seed", seed] = words else fail Problem.malformed
   source = Source.named(seed.to_int() else fail Problem.bad_seed)
-  Line { number, lengths: read_lengths(words[1..words.size - 2]), source }
+  PlanLine { number, lengths: read_lengths(words[1..words.size - 2]), source }
 }
 
 fn read_count(word: Str) -> Int {

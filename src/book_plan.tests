@@ -1,7 +1,7 @@
 test "both forms of a plan's line are read, with their lengths in order and the numbers of their lines" {
   expect read("# Warm up\n2: 3 2\n\nrings 5 1 2 --seed -7") == [
-    Line { number: 2, lengths: [2, 3], source: :drawn(2) },
-    Line { number: 4, lengths: [1, 2, 5], source: :named(-7) },
+    PlanLine { number: 2, lengths: [2, 3], source: :drawn(2) },
+    PlanLine { number: 4, lengths: [1, 2, 5], source: :named(-7) },
   ]
 }
 

@@ -1,5 +1,5 @@
 // Chooses a book's puzzles, and puts them in order.
-import ./book_plan { Line }
+import ./book_plan { PlanLine }
 import ./letters
 import ./maker { Refusal }
 import ./outlines
@@ -15,7 +15,7 @@ pub type Entry {
   pub readonly made: Puzzle,
   pub readonly seed: Int,
   pub readonly false_overlaps: Int,
-  line: Line,
+  line: PlanLine,
   links: Set<(Int, Int)>,  // by their letters
 }
   claim @made.lengths.size >= 1 and @made.lengths.size <= 20 and @made.lengths.sum() <= 30
@@ -36,7 +36,7 @@ pub data Misfit { kind: PageKind, number: Int, command: Text, stock: Paper, draw
 pub type Cause = named(Pass) | passed_over(List<Pass>) | out_of_seeds | misses_paper(Misfit)
 
 // A line of the plan that can't have its puzzles.
-pub data Stuck { line: Int, cause: Cause }
+pub data Stuck { line_number: Int, cause: Cause }
 
 fn deciding_titles(joiner: Str) -> Text { paper.deciding.map(stock => stock.title).join(joiner) }
 
@@ -71,7 +71,7 @@ pub fn Stuck.message(self) -> Text {
     :misses_paper(misfit) => misfit.message()
   }
 
-  "line {@line}: {why}"
+  "line {@line_number}: {why}"
 }
 
 fn Entry.too_large_page(self, stock: Paper, with_key: Bool) -> PageKind? {
@@ -119,7 +119,7 @@ type Chosen { entries: List<Entry> = [] }
   claim has_no_repeat(@entries)
   claim has_own_seeds(@entries)
 
-fn Chosen.add(edit self, line: Line, seed: Int) {
+fn Chosen.add(edit self, line: PlanLine, seed: Int) {
   proved require match line.source {
     :named(named) => seed == named and @entries.all(entry => entry.line.source is :named(_))
     :drawn(_) => @entries.all(entry => entry.seed != seed)
@@ -145,13 +145,13 @@ fn Chosen.add(edit self, line: Line, seed: Int) {
 
 // Adds the first puzzle that will do, from the seed `next` on, and leaves `next` just after it.
 // `next` is none once the last seed has been tried.
-fn Chosen.draw(edit self, line: Line, edit next: Int?) {
+fn Chosen.draw(edit self, line: PlanLine, edit next: Int?) {
   proved require line.source is :drawn(_)
   claim if succeeds { @entries.size == (old @entries).size + 1 }
 
   var passes = List<Pass>()
   while passes.size < max_passed_over {
-    seed = next else fail Stuck { line: line.number, cause: :out_of_seeds }
+    seed = next else fail Stuck { line_number: line.number, cause: :out_of_seeds }
     next = seed.checked_add(1)
 
     // A named puzzle's seed is skipped, and doesn't count as passed over.
@@ -164,10 +164,10 @@ fn Chosen.draw(edit self, line: Line, edit next: Int?) {
     return
   }
 
-  fail Stuck { line: line.number, cause: :passed_over(passes) }
+  fail Stuck { line_number: line.number, cause: :passed_over(passes) }
 }
 
-pub fn choose(plan: [Line], book_seed: Int) -> List<Entry> {
+pub fn choose(plan: [PlanLine], book_seed: Int) -> List<Entry> {
   claim if succeeds { has_no_repeat(result) }
   claim if succeeds { has_own_seeds(result) }
 
@@ -181,7 +181,9 @@ pub fn choose(plan: [Line], book_seed: Int) -> List<Entry> {
     invariant chosen.entries.size == plan[..at].count(done => done.source is :named(_))
 
     :named(seed) = line.source else continue
-    chosen.add(line, seed) catch pass { fail Stuck { line: line.number, cause: :named(pass) } }
+    chosen.add(line, seed) catch pass {
+      fail Stuck { line_number: line.number, cause: :named(pass) }
+    }
   }
 
   var next: Int? = book_seed
@@ -207,6 +209,6 @@ pub fn check_fit(entries: [Entry], stock: Paper, with_keys: Bool) {
     kind = entry.too_large_page(stock, with_keys) else continue
     drawn_seed: Int? = if entry.line.source is :drawn(_) { entry.seed } else { none }
     misfit = Misfit { kind, number: index + 1, command: entry.command(), stock, drawn_seed }
-    fail Stuck { line: entry.line.number, cause: :misses_paper(misfit) }
+    fail Stuck { line_number: entry.line.number, cause: :misses_paper(misfit) }
   }
 }

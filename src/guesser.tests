@@ -7,8 +7,8 @@ pub fn suspects(rings: [Circle], lengths: [Length]) -> List<Int> {
   List.filled_by(rings.size, ring => Int(ring)).filter(ring => can_go_on(rings, [ring], 0, lengths))
 }
 
-// Tries every order of the rings. `order` has the suspect, and then the lines, end to end. The last
-// line has `laid` rings so far, and `lengths` begins with its length.
+// Tries every order of the rings. `order` has the suspect, and then the rows, end to end. The last
+// row has `laid` rings so far, and `lengths` begins with its length.
 fn can_go_on(rings: [Circle], order: List<Int>, laid: Int, lengths: [Length]) -> Bool {
   length = lengths.first() else return order.size == rings.size
   if laid == length {

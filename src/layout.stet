@@ -1,11 +1,11 @@
-// Finds a place for each ring, so that the planned pairs overlap and every crossing can be read.
+// Finds a place for each ring, so that the linked pairs overlap and every crossing can be read.
 // The heap gathers around (0, 0).
 import math { tau }
 import random { Rng }
 import ./circle { Circle, direction }
 import ./legible { avoids_crossings, clearance, is_clear_pair, label_spot }
 import ./links { Links }
-import ./plan { holder }
+import ./linking { holder }
 
 const min_radius = 95.0
 const max_radius = 135.0
@@ -49,7 +49,7 @@ pub fn arrange(links: Links, edit rng: Rng) -> List<Circle>? {
 
 // The earliest ring that this one is linked to.
 fn anchor_of(links: Links, ring: Int) -> Int {
-  links.partners_of(ring).min() else panic("every planned ring has a link")
+  links.partners_of(ring).min() else panic("every ring has a link")
 }
 
 fn place_next(edit rings: List<Circle>, links: Links, edit rng: Rng) -> Bool {

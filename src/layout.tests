@@ -1,6 +1,6 @@
 import ./legible
 import ./links { Length }
-import ./plan
+import ./linking
 import ./samples { Upto6, ring_at }
 
 fn crosses_every_partner(rings: [Circle], links: Links) -> Bool {
@@ -16,7 +16,7 @@ test "an arrangement is legible, and linked rings overlap" (
   seed: u16,
 ) {
   var rng = random.new(seed)
-  links = plan.plan_links([a, b, c], edit rng) else return
+  links = linking.propose([a, b, c], edit rng) else return
   rings = arrange(links, edit rng) else panic("it jammed")
   expect rings.size == a + b + c + 1
   expect legible.is_legible(rings) and crosses_every_partner(rings, links)
@@ -30,7 +30,7 @@ test "up to twenty chains are arranged within a few tries" {
   var rng = random.new(count)
   lengths = List.filled_by(count, _ => Length(rng.between(shortest, longest)))
   for _ in 0..20 {
-    links = plan.plan_links(lengths, edit rng) else panic("no plan")
+    links = linking.propose(lengths, edit rng) else panic("no links")
     rings = arrange(links, edit rng) else continue
     expect legible.is_legible(rings) and crosses_every_partner(rings, links)
     return

@@ -5,7 +5,7 @@ import ./shaking
 import ./layout
 import ./links { Length, Links }
 import ./pile { Pile, is_free_clasp }
-import ./plan { holder }
+import ./linking { holder }
 import ./puzzle { Puzzle }
 
 const heap_tries = 200
@@ -32,7 +32,7 @@ pub fn make(lengths: [Length], seed: Int) -> Puzzle {
   wanted = lengths.sorted()
   var rng = random.new(seed)
   for _ in 0..heap_tries {
-    links = plan.plan_links(wanted, edit rng) else continue
+    links = linking.propose(wanted, edit rng) else continue
     var rings = layout.arrange(links, edit rng) else continue
     shaking.add_false_overlaps(edit rings, links, edit rng)
     pile = stack(rings, links, edit rng) else continue
@@ -45,7 +45,7 @@ pub fn make(lengths: [Length], seed: Int) -> Puzzle {
 // Chooses the overs and unders. Each chain lies wholly above the next, so that they'll lift off,
 // and the holder lies at any height from which its clasps are free.
 fn stack(rings: [Circle], links: Links, edit rng: Rng) -> Pile? {
-  var chains = links.chains_after(holder) else panic("the plan leaves chains")
+  var chains = links.chains_after(holder) else panic("cutting the holder leaves chains")
   for _ in 0..stacking_tries {
     rng.shuffle(edit chains)
     var order = chains.flat_map(chain => if rng.chance(0.5) { chain } else { chain.reversed() })

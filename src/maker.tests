@@ -97,5 +97,5 @@ test "picking the busiest, the largest or the most central ring seldom finds the
   expect false_overlaps >= 60 * 8
 }
 
-// These seeds once ran out of tries, because the loop that this puzzle needs was seldom planned.
+// These seeds once ran out of tries, because the loop that this puzzle needs was seldom proposed.
 expect make([1, 2], each(3428, 6510, 13668)).chains.size == 2

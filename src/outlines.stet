@@ -6,28 +6,27 @@ import ./puzzle { Puzzle }
 const max_chains = 4
 const max_length = 6
 
-// Rings in a row, each overlapping the next.
-type Line = List<Int>
+// Rings that each overlap the next, so that they might be a chain.
+type Row = List<Int>
 
 // A set of rings, with a bit for each. A heap that's checked has at most 25.
 type Group = Int
 
-// Whether these lines have the requested lengths, and every ring but `suspect` once, and some ring
+// Whether these rows have the requested lengths, and every ring but `suspect` once, and some ring
 // of each overlaps it.
-fn is_split(made: Puzzle, suspect: Int, lines: [Line]) -> Bool {
+fn is_split(made: Puzzle, suspect: Int, rows: [Row]) -> Bool {
   rings = made.pile.rings
-  used = lines.flat_map(line => line) + [suspect]
+  used = rows.flat_map(row => row) + [suspect]
   used.sorted() == List.filled_by(rings.size, ring => Int(ring))
-    and lines.map(line => Int(line.size)).sorted()
-      == made.lengths.map(length => Int(length)).sorted()
-    and lines.all(line => {
-      line.any(ring => rings[ring].crosses(rings[suspect]))
-        and every at in 1..line.size { rings[line[at - 1]].crosses(rings[line[at]]) }
+    and rows.map(row => Int(row.size)).sorted() == made.lengths.map(length => Int(length)).sorted()
+    and rows.all(row => {
+      row.any(ring => rings[ring].crosses(rings[suspect]))
+        and every at in 1..row.size { rings[row[at - 1]].crosses(rings[row[at]]) }
     })
 }
 
 spec fn is_suspect(made: Puzzle, ring: Int) -> Bool {
-  any lines: List<Line> { is_split(made, ring, lines) }
+  any rows: List<Row> { is_split(made, ring, rows) }
 }
 
 // Whether a puzzle has a second suspect, or is too large to be checked. The limits are repeated as
@@ -39,7 +38,7 @@ pub spec fn has_second_suspect_if_checked(made: Puzzle) -> Bool {
 }
 
 // Whether a puzzle is small enough to be checked, and has just one suspect. The search only
-// proposes lines, and `is_split` decides.
+// proposes rows, and `is_split` decides.
 pub fn is_known_giveaway(made: Puzzle) -> Bool {
   claim result or has_second_suspect_if_checked(made)
 
@@ -48,12 +47,12 @@ pub fn is_known_giveaway(made: Puzzle) -> Bool {
   }
 
   overlaps = Links(made.pile.rings.size, made.pile.overlaps())
-  lines = all_lines(overlaps, made.lengths)
+  rows = all_rows(overlaps, made.lengths)
   var first: Int? = none
   for ring in 0..overlaps.ring_count() {
     invariant if first is some(earlier) { earlier < ring and is_suspect(made, earlier) }
 
-    split = split_around(ring, overlaps, made.lengths, lines) else continue
+    split = split_around(ring, overlaps, made.lengths, rows) else continue
     if not is_split(made, ring, split) { panic("the search finds only true splits") }
     if first is not none { return false }
     first = ring
@@ -64,36 +63,36 @@ pub fn is_known_giveaway(made: Puzzle) -> Bool {
 
 fn group_of(rings: [Int]) -> Group { rings.sum(ring => 1 << ring) }
 
-// Returns a line for each group that can make one of these lengths.
-fn all_lines(overlaps: Links, lengths: [Length]) -> Map<Group, Line> {
-  var found = Map<Group, Line>()
-  var lines: List<Line> = List.filled_by(overlaps.ring_count(), ring => [Int(ring)])
+// Returns a row for each group that can make one of these lengths.
+fn all_rows(overlaps: Links, lengths: [Length]) -> Map<Group, Row> {
+  var found = Map<Group, Row>()
+  var rows: List<Row> = List.filled_by(overlaps.ring_count(), ring => [Int(ring)])
   for length in lengths.sorted() {
-    while lines.first() is some(line) and line.size < length {
-      lines = lines.flat_map(shorter => {
+    while rows.first() is some(row) and row.size < length {
+      rows = rows.flat_map(shorter => {
         overlaps.partners_of(shorter[shorter.size - 1])
           .filter(next => not shorter.has(next))
           .map(next => shorter + [next])
       })
     }
 
-    for line in lines { found[group_of(line)] = line }
+    for row in rows { found[group_of(row)] = row }
   }
 
   found
 }
 
-// Returns the lines that make `ring` a suspect, if there are any.
+// Returns the rows that make `ring` a suspect, if there are any.
 fn split_around(
   ring: Int,
   overlaps: Links,
   lengths: [Length],
-  lines: Map<Group, Line>,
-) -> List<Line>? {
+  rows: Map<Group, Row>,
+) -> List<Row>? {
   (itself, neighbors) = (group_of([ring]), group_of(overlaps.partners_of(ring)))
-  held = lines.keys().filter(group => (group & itself) == 0 and (group & neighbors) != 0)
+  held = rows.keys().filter(group => (group & itself) == 0 and (group & neighbors) != 0)
   others = List.filled_by(overlaps.ring_count(), other => Int(other)).filter(other => other != ring)
-  (try share_out(others, lengths, held)).map(group => copy lines[group])
+  (try share_out(others, lengths, held)).map(group => copy rows[group])
 }
 
 // Chooses a group of each length, so that every ring is in just one. The groups have no other

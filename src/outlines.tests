@@ -29,11 +29,11 @@ test "the search finds each of the slow model's suspects" (seed: u16, wanted: [U
   set_time_limit(120s)
   made = maker.make(wanted[..2 + seed % 3].map(length => Length(length)), seed)
   overlaps = Links(made.pile.rings.size, made.pile.overlaps())
-  lines = all_lines(overlaps, made.lengths)
+  rows = all_rows(overlaps, made.lengths)
   suspects = guesser.suspects(made.pile.rings, made.lengths)
   expect suspects.has(made.answer)
   for ring in 0..overlaps.ring_count() {
-    expect (split_around(ring, overlaps, made.lengths, lines) is not none) == suspects.has(ring)
+    expect (split_around(ring, overlaps, made.lengths, rows) is not none) == suspects.has(ring)
   }
 }
 

@@ -21,16 +21,19 @@ const answer_color = "#d42a1e"
 // How the key lays a freed chain out. Neighbors cross squarely, and no other rings touch.
 const chain_radius = 62.0
 const chain_step = 91.0
-const chain_scale = 0.78
 
-// This makes the legend's ropes just as wide as the thinnest that a puzzle's heap may have.
-const legend_scale_on_paper = 0.68
+// The freed chains' scale outside a book, as a share of the heap's. `KeyLayout` has those in one.
+const single_chain_scale = 0.78
+
+// In a book, the legend's ropes are just over the thinnest that a puzzle's heap may have.
+const single_legend_scale = 0.65
+const book_legend_scale = 0.68
 
 // A key on paper takes the first of these that fits. In each, the freed chains' ropes are about as
 // wide as the thinnest that the heap may have, and a row of `per_row` rings is about as wide as A4.
-table KeyLayout | chain_scale: F64 | per_row: Int | thinnest_in_heap: Int {
-  roomy         | 0.78             | 11           | millimeter * 17 / 10
-  tight         | 0.55             | 17           | paper.thinnest_rope_in_key
+table KeyLayout | book_chain_scale: F64 | per_row: Int | thinnest_in_heap: Int {
+  roomy         | 0.78                  | 11           | millimeter * 17 / 10
+  tight         | 0.55                  | 17           | paper.thinnest_rope_in_key
 }
 
 // Letters the rings, and gives each the color that's rarest among the rings that it crosses.
@@ -85,7 +88,7 @@ pub fn puzzle_page(made: Puzzle, footnote: Str) -> Text {
   var page = Sheet(question)
   ask(edit page, made)
   page.show(heap)
-  page.show_figures(legend(), 0.65)
+  page.show_figures(legend(), single_legend_scale)
   page.write(footnote, :footnote)
   page.svg(zoom_for(heap))
 }
@@ -100,7 +103,7 @@ pub fn puzzle_on_paper(made: Puzzle, footnote: Str, number: Int, stock: Paper) -
     thinnest_rope: paper.thinnest_rope_in_puzzle,
     write_above: (edit page) => ask(edit page, made),
     write_below: (edit page) => {
-      page.show_figures(legend(), legend_scale_on_paper)
+      page.show_figures(legend(), book_legend_scale)
       page.write(footnote, :footnote)
     },
   )
@@ -187,7 +190,7 @@ pub fn key_page(made: Puzzle, footnote: Str) -> Text {
   var page = Sheet(key_title(made, looks))
   explain(edit page, made, looks)
   page.show(heap)
-  show_freed(edit page, made, looks, per_row, chain_scale / zoom)
+  show_freed(edit page, made, looks, per_row, single_chain_scale / zoom)
   page.write(footnote, :footnote)
   page.svg(zoom)
 }
@@ -206,7 +209,7 @@ pub fn key_on_paper(made: Puzzle, footnote: Str, number: Int, stock: Paper) -> H
       thinnest_rope: layout.thinnest_in_heap,
       write_above: (edit page) => explain(edit page, made, looks),
       write_below: (edit page) => {
-        show_freed(edit page, made, looks, per_row, layout.chain_scale)
+        show_freed(edit page, made, looks, per_row, layout.book_chain_scale)
         page.write(footnote, :footnote)
       },
     )

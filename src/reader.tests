@@ -21,10 +21,10 @@ pub data Area { low: Point, high: Point }
 // A picture's rings and glows are in its own units, which `scale` turns into the page's.
 pub data Group { rings: List<Drawn>, glows: List<Circle>, scale: F64, area: Area }
 
-pub data Line { text: Text, font_size: F64, area: Area }
+pub data TextLine { text: Text, font_size: F64, area: Area }
 
 // The page opens `zoom` times as large as its units. On paper, that's in millimeters.
-pub data Page { area: Area, zoom: F64, groups: List<Group>, lines: List<Line> }
+pub data Page { area: Area, zoom: F64, groups: List<Group>, lines: List<TextLine> }
 
 // A generous width for a character, as a share of the font's size.
 const character_width = 0.6
@@ -75,11 +75,11 @@ pub fn read_page(svg: Str) -> Page {
     groups: parts[1..].chunks(2).map(pair => read_group(pair[0], pair[1])),
     lines: svg.lines()
       .filter(line => line.starts_with("<text") and not line.contains("font-family"))
-      .map(line => read_line(line)),
+      .map(line => read_text_line(line)),
   }
 }
 
-fn read_line(element: Str) -> Line {
+fn read_text_line(element: Str) -> TextLine {
   expect element.contains(`text-anchor="middle"`)
   text = (between(element, ">", "<") else panic("no text")).replace("&#39;", "'")
   size = attribute(element, "font-size")
@@ -87,7 +87,7 @@ fn read_line(element: Str) -> Line {
   is_narrowed = element.contains(`lengthAdjust="spacingAndGlyphs"`)
   natural = F64(text.size) * size * character_width
   half = (if is_narrowed { attribute(element, "textLength") } else { natural }) / 2.0
-  Line {
+  TextLine {
     text,
     font_size: size,
     area: Area { low: base - vec2(half, 0.8 * size), high: base + vec2(half, 0.2 * size) },
@@ -174,7 +174,7 @@ pub fn read_rings(svg: Str) -> List<Drawn> {
         else panic("a ring has lines"),
       lettering: group.lines()
         .first_where(line => line.starts_with("<text"))
-        .map(line => read_line(line).area),
+        .map(line => read_text_line(line).area),
       tag: read_circles(group).max_by(disc => disc.radius),
     }
   })

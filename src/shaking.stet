@@ -1,11 +1,11 @@
 // Adds false overlaps, by shaking an arrangement until it settles into a close heap. This is
-// simulated annealing, in which every move keeps the planned overlaps and keeps the heap legible.
+// simulated annealing, in which every move keeps the linked pairs overlapping and the heap legible.
 import math { tau }
 import random { Rng }
 import ./circle { Circle, direction }
 import ./layout
 import ./links { Links }
-import ./plan { holder }
+import ./linking { holder }
 
 const moves_per_ring = 3000
 const first_temperature = 1.0
@@ -23,7 +23,7 @@ const pull_distance = 130.0
 type Shaker { links: Links, chain_of: List<Int?> }
 
 pub fn add_false_overlaps(edit rings: List<Circle>, links: Links, edit rng: Rng) {
-  chains = links.chains_after(holder) else panic("the plan leaves chains")
+  chains = links.chains_after(holder) else panic("cutting the holder leaves chains")
   shaker = Shaker {
     links,
     chain_of: List.filled_by(rings.size, ring => chains.find_where(chain => chain.has(ring))),
@@ -43,7 +43,7 @@ fn Shaker.try_move(self, edit rings: List<Circle>, moved: Int, temperature: F64,
   after = if rng.chance(0.5) {
     Circle { ..before, center: before.center + direction(tau * rng.float()) * (30.0 * rng.float()) }
   } else {
-    partner = rng.choice(@links.partners_of(moved)) else panic("every planned ring has a link")
+    partner = rng.choice(@links.partners_of(moved)) else panic("every ring has a link")
     layout.ring_on(rings[partner], layout.random_radius(@links, moved, edit rng), edit rng)
   }
 

@@ -5,7 +5,7 @@ test "shaking keeps the heap legible and its links in place, and adds overlaps" 
   var before = 0, after = 0
   for seed in 0..30 {
     var rng = random.new(seed)
-    links = plan.plan_links([3, 3, 4], edit rng) else continue
+    links = linking.propose([3, 3, 4], edit rng) else continue
     var rings = layout.arrange(links, edit rng) else panic("it jammed")
     before += Pile { rings }.overlaps().size
     add_false_overlaps(edit rings, links, edit rng)

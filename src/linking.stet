@@ -17,7 +17,7 @@ const max_chains_with_forks = 12
 // Returns links for which cutting the holder is the only way to leave these chains, or none if this
 // try has a second answer. The rings are numbered outward from the holder, so each of the others is
 // linked to an earlier one.
-pub fn plan_links(lengths: [Length], edit rng: Rng) -> Links? {
+pub fn propose(lengths: [Length], edit rng: Rng) -> Links? {
   claim if result is some(links) { links.only_answer(lengths) == holder }
 
   // With few chains, the holder can take one twice and still not stand out by its many links.
